@@ -1,0 +1,38 @@
+expect floor_y(0) == 720.0 and floor_y(top_floor) == 80.0
+
+test "someone who stands on a floor is on that floor" {
+  floor = each(0..floor_count)
+  expect floor_at(floor_y(floor)) == floor
+  expect floor_at(interior(floor).top) == floor
+}
+
+test "every corner of a room belongs to that room" {
+  number = each(0..room_count)
+  area = rooms[number].area.grown(-0.5)
+  (x, y) = (each(area.left, area.right), each(area.top, area.bottom))
+  expect room_at(x, y) == number
+  expect tile_at(x, y) == :air
+}
+
+test "the stairwell and the lift shaft aren't rooms" {
+  expect room_at(170.0, 300.0) is none
+  expect room_at(shaft_middle, 300.0) is none
+}
+
+test "the stairs, the shaft and the vents pierce every floor but the lobby's" {
+  floor = each(0..floor_count)
+  y = floor_y(floor) + 4.0
+  hole = if floor == 0 { Tile.wall } else { Tile.air }
+  expect tile_at(196.0, y) == hole and tile_at(shaft_middle, y) == hole
+  expect Wing.all.all(wing => (tile_at(wing.vent_x, y) == :grille) == (floor > 0))
+  expect tile_at(250.0, y) == :wall
+}
+
+test "each window is a pane between a room and the outdoors" {
+  number = each(0..window_count)
+  Opening { area, facing } = openings[number]
+  (x, y) = (area.middle_x(), area.middle_y())
+  expect window_at(x, y) == number and tile_at(x, y) == :pane
+  expect tile_at(x - facing.x * tile_size, y - facing.y * tile_size) == :air
+  expect tile_at(x + facing.x * tile_size, y + facing.y * tile_size) == :wall
+}
