@@ -142,7 +142,7 @@ pub fn tile_middle(index: Int) -> F64 { (F64(index) + 0.5) * tile_size }
 
 fn plan_tile(column: Int, row: Int) -> Tile {
   (x, y) = (tile_middle(column), tile_middle(row))
-  if window_at(x, y) is not none { return :pane }
+  if openings.any(opening => opening.area.has(x, y)) { return :pane }
 
   depth = row % rows_per_floor
   if interior(floor_at(y)).has(x, y) {
@@ -162,4 +162,10 @@ pub fn tile_at(x: F64, y: F64) -> Tile {
   tiles[row * columns + column]
 }
 
-pub fn window_at(x: F64, y: F64) -> Int? { openings.find_where(opening => opening.area.has(x, y)) }
+// The only window that something at this point could be near enough to leave by.
+pub fn nearest_window(x: F64, y: F64) -> Int {
+  claim 0 <= result < window_count
+
+  pair = if y < 3.0 * tile_size { floor_count } else { floor_at(y) }
+  pair * 2 + (if x < width / 2.0 { 0 } else { 1 })
+}

@@ -32,7 +32,7 @@ test "each window is a pane between a room and the outdoors" {
   number = each(0..window_count)
   Opening { area, facing } = openings[number]
   (x, y) = (area.middle_x(), area.middle_y())
-  expect window_at(x, y) == number and tile_at(x, y) == :pane
+  expect nearest_window(x, y) == number and tile_at(x, y) == :pane
   expect tile_at(x - facing.x * tile_size, y - facing.y * tile_size) == :air
   expect tile_at(x + facing.x * tile_size, y + facing.y * tile_size) == :wall
 }

@@ -1,0 +1,57 @@
+// All the darkness there is. Only this file can add a drop to the tower or take one out. Other
+// code is lent the drops as a slice, which it can change but can't lengthen or shorten.
+import ./dice { Dice }
+import ./drop { Drop }
+import ./sky { Sky, Wisp }
+import ./tower
+import ./windows { Windows }
+
+// That's one drop for each tile of air in the tower.
+pub const total = 4663
+
+pub type Darkness { pub readonly drops: List<Drop>, pub readonly sky: Sky }
+  // The total amount of darkness never changes.
+  claim @drops.size + @sky.darkness() == total
+
+// Whatever isn't among these drops is already in the sky.
+pub fn Darkness.new(take drops: List<Drop>) -> Darkness {
+  require drops.size <= total
+
+  Darkness { sky: Sky(total - drops.size), drops }
+}
+
+pub fn Darkness.brim_full(edit dice: Dice) -> Darkness {
+  var drops = List<Drop>()
+  for row in 0..tower.rows {
+    for column in 0..tower.columns {
+      x = tower.tile_middle(column) + dice.wobble(0.8)
+      y = tower.tile_middle(row) + dice.wobble(0.8)
+      if tower.tile_at(x, y) == :air and Drop.at(x, y, quirk: dice.roll()) is some(drop) {
+        drops.push(drop)
+      }
+    }
+  }
+
+  Darkness(drops)
+}
+
+pub fn Darkness.stir(edit self, change: fn(edit [Drop])) {
+  claim identical(@sky, old @sky)
+
+  change(edit @drops)
+}
+
+// Moves the sky on by a tick, and sends it each drop that has reached an open window.
+pub fn Darkness.spill(edit self, windows: Windows) {
+  claim @drops.size <= old @drops.size
+  claim if not windows.is_open.has(true) { @drops.size == old @drops.size }
+
+  @sky.advance()
+  for index in reverse 0..@drops.size {
+    drop = @drops[index]
+    if not (drop.form.is_liquid or drop.form.is_airborne) { continue }
+    facing = windows.exit_for(drop) else continue
+    @sky.receive(Wisp { x: drop.x, y: drop.y, facing })
+    _ = @drops.swap_remove(index)
+  }
+}

@@ -1,0 +1,89 @@
+// The unit of darkness. A drop changes its form and its place, but it's never split, merged or
+// used up, so the amount of darkness anywhere is just the number of drops there.
+import ./tower
+
+// Tacky ink has wax in it, and is about to be glued down. Ink that's on shoes or on clothes goes
+// wherever its wearer does.
+pub table Form | is_liquid: Bool | is_airborne: Bool {
+  wet          | true            | false
+  tacky        | true            | false
+  glued        | false           | false
+  dried        | false           | false
+  smoldering   | false           | false
+  foam         | false           | true
+  soot         | false           | true
+  on_shoes     | false           | false
+  on_clothes   | false           | false
+}
+
+// How near a drop's middle comes to a surface.
+pub const radius = 3.0
+
+// Speeds are in units a tick. This one is less than a wall is thick, so no drop can skip one.
+const top_speed = 4.5
+
+// `age` counts the ticks in this form. `thinness` is 0 for neat ink and 1 for the most watery.
+// `crowding` is 0 for a drop that's alone, and about 1 for one inside a pool. `wearer` is the
+// number of the person who last picked it up. `quirk`, from 0 to 1, makes drops differ a little.
+pub type Drop {
+  pub readonly x: F64,
+  pub readonly y: F64,
+  pub readonly quirk: F64,
+  pub readonly form: Form = :wet,
+  pub vx: F64 = 0.0,
+  pub vy: F64 = 0.0,
+  pub age: Int = 0,
+  pub thinness: F64 = 0.0,
+  pub crowding: F64 = 0.0,
+  pub wearer: Int = 0,
+}
+  // Ink is never lost inside a wall or outside the tower, where nobody could mop it.
+  claim has_space(@x, @y)
+
+fn has_space(x: F64, y: F64) -> Bool { tower.tile_at(x, y) is :air | :grille }
+
+// A wet drop, if there's space for one at that point.
+pub fn Drop.at(x: F64, y: F64, quirk: F64 = 0.5) -> Drop? {
+  if has_space(x, y) { Drop { x, y, quirk } } else { none }
+}
+
+pub fn Drop.become(edit self, form: Form) {
+  @form = form
+  @age = 0
+}
+
+pub fn Drop.is_within(self, reach: F64, x: F64, y: F64) -> Bool {
+  (@x - x) * (@x - x) + (@y - y) * (@y - y) < reach * reach
+}
+
+pub fn Drop.tile_below(self) -> tower.Tile { tower.tile_at(@x, @y + radius + 2.0) }
+
+// Puts the drop at that point, unless something solid is there.
+pub fn Drop.carry_to(edit self, x: F64, y: F64) {
+  if has_space(x, y) {
+    @x = x
+    @y = y
+  }
+}
+
+// Moves by one tick's speed. Each direction is tried by itself, so that a drop slides along what
+// it hits.
+pub fn Drop.glide(edit self) {
+  @vx = @vx.clamp(-top_speed, top_speed)
+  @vy = @vy.clamp(-top_speed, top_speed)
+  if @can_reach(@x + leading_edge(@vx), @y) { @carry_to(@x + @vx, @y) } else { @vx = 0.0 }
+  if @can_reach(@x, @y + leading_edge(@vy)) { @carry_to(@x, @y + @vy) } else { @vy = 0.0 }
+}
+
+fn leading_edge(speed: F64) -> F64 {
+  if speed < 0.0 { speed - radius } else { speed + radius }
+}
+
+// A grille lets foam and soot through. Wet ink can only drip out of one that it's already in.
+fn Drop.can_reach(self, x: F64, y: F64) -> Bool {
+  match tower.tile_at(x, y) {
+    :air => true
+    :grille => @form.is_airborne or tower.tile_at(@x, @y) == :grille
+    :wall | :step | :pane => false
+  }
+}

@@ -1,0 +1,27 @@
+// Which windows are open.
+import ./drop { Drop }
+import ./tower { Facing, window_count }
+
+// A drop that comes this near to an open window goes out of it.
+const exit_reach = 6.0
+
+pub type Windows { pub readonly is_open: [Bool; window_count] }
+
+pub fn Windows.new() -> Windows { Windows { is_open: [false; window_count] } }
+pub fn Windows.toggle(edit self, window: Int) { @is_open[window] = not @is_open[window] }
+pub fn Windows.set_all(edit self, is_open: Bool) { @is_open.fill(is_open) }
+pub fn Windows.open_count(self) -> Int { @is_open.count(is_open => is_open) }
+
+// The way out, if the drop is at an open window.
+pub fn Windows.exit_for(self, drop: Drop) -> Facing? {
+  claim if result is not none {
+    any window in 0..window_count {
+      @is_open[window] and tower.openings[window].area.grown(exit_reach).has(drop.x, drop.y)
+    }
+  }
+
+  nearest = tower.nearest_window(drop.x, drop.y)
+  if not @is_open[nearest] { return none }
+  opening = tower.openings[nearest]
+  if opening.area.grown(exit_reach).has(drop.x, drop.y) { opening.facing } else { none }
+}
