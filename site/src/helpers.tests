@@ -1,0 +1,17 @@
+// Steps and readings for page tests, in the tower's own units.
+import test_tabs { BrowserTab, css, open_blank_tab, wait }
+
+// In a window of this size a unit is one pixel, and the tower's corner is at (344, 142).
+pub fn open_tower() -> BrowserTab {
+  tab = open_blank_tab()
+  tab.resize(1200, 892)
+  tab.set_frame_rate(15)
+  tab.visit("/")
+  wait(200ms)
+  tab
+}
+
+// How light the canvas is at a point, from 0 to 255.
+pub fn lightness(tab: BrowserTab, x: F64, y: F64) -> Int {
+  tab.color_at(css("canvas"), x + 344.0, y + 142.0).g
+}

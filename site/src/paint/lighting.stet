@@ -1,0 +1,41 @@
+// Shows each room's brightness.
+import browser
+import ../rules/light
+import ../rules/tower { Room }
+import ./brush { Pen, at }
+
+// The gloom stops short of black, so that ink can still be seen against it.
+const deepest_gloom = 0.78
+
+pub fn paint_rooms(pen: Pen, brightness: [Int]) {
+  for number, room in tower.rooms {
+    is_lit = brightness[number] == light.fully_lit
+    if is_lit {
+      pen.fill_style = brush.glow(pen, lamp_x(room), room.area.top + 13.0, 66.0, 0.8)
+    } else {
+      gloom = 1.0 - F64(brightness[number]) / F64(light.fully_lit)
+      pen.fill_style = brush.ink_wash(gloom * deepest_gloom)
+    }
+
+    brush.cover(pen, room.area)
+    paint_ceiling_lamp(pen, room, is_lit)
+  }
+}
+
+// The lamp hangs clear of the vent.
+fn lamp_x(room: Room) -> F64 {
+  room.wing.vent_x + match room.wing {
+    :west => 24.0
+    :middle => -42.0
+    :east => -24.0
+  }
+}
+
+fn paint_ceiling_lamp(pen: Pen, room: Room, is_lit: Bool) {
+  (x, y) = (lamp_x(room), room.area.top + 11.0)
+  pen.fill_style = if is_lit { brush.amber } else { brush.gray }
+  brush.dot(pen, x, y + 1.5, 2.8)
+  pen.fill_style = brush.ink
+  pen.fill_rect(x - 0.4, room.area.top, 0.8, 8)
+  brush.curve(pen, at(x - 6.5, y + 1.0), at(x, y - 7.0), at(x + 7.0, y + 1.5), 3.4)
+}

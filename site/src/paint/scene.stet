@@ -1,0 +1,60 @@
+// Puts the whole picture together, from back to front.
+import browser
+import ../rules/light
+import ../rules/tower { Area }
+import ../rules/world { World }
+import ./brush { Pen }
+import ./building
+import ./camera
+import ./ink
+import ./lighting
+
+// What never moves is painted once, on sheets that are the size of the canvas.
+pub type Scene { pen: Pen, view: Area, back: Pen, front: Pen }
+
+// Sets the canvas to this many pixels, which wipes it.
+pub fn Scene.new(canvas: HTMLCanvasElement, width: Int, height: Int) -> Scene {
+  scene = Scene {
+    pen: pen_for(canvas, width, height),
+    view: camera.view_for(F64(width), F64(height)),
+    back: pen_for(document.create_element("canvas"), width, height),
+    front: pen_for(document.create_element("canvas"), width, height),
+  }
+
+  building.paint_back(scene.back)
+  building.paint_front(scene.front)
+  scene
+}
+
+// A pen that draws in the world's units.
+fn pen_for(canvas: HTMLCanvasElement, width: Int, height: Int) -> Pen {
+  canvas.width = width
+  canvas.height = height
+  pen = canvas.get_context("2d") else panic("a canvas has a 2D context")
+  view = camera.view_for(F64(width), F64(height))
+  scale = F64(width) / view.width()
+  pen.set_transform(scale, 0, 0, scale, -view.left * scale, -view.top * scale)
+  pen.line_cap = :round
+  pen.line_join = :round
+  pen
+}
+
+pub fn Scene.has_size(self, width: Int, height: Int) -> Bool {
+  @pen.canvas.width == width and @pen.canvas.height == height
+}
+
+pub fn Scene.paint(self, world: World) {
+  @pen.fill_style = brush.paper
+  brush.cover(@pen, @view)
+  @lay(@back)
+  lighting.paint_rooms(@pen, light.by_room(world.darkness))
+  ink.paint_pools(@pen, world.darkness)
+  @lay(@front)
+}
+
+fn Scene.lay(self, sheet: Pen) {
+  @pen.save()
+  @pen.reset_transform()
+  @pen.draw_image(sheet.canvas, 0, 0)
+  @pen.restore()
+}
