@@ -2,3 +2,7 @@
 import ./rules/world { World }
 
 pub var world = World(Random.below(1_000_000))
+
+pub fn tick() { @world.advance() }
+
+pub fn set_all_windows(is_open: Bool) { @world.windows.set_all(is_open) }

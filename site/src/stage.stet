@@ -1,10 +1,16 @@
 // The canvas, and the loop that keeps it moving.
 import browser
+import ./rules/world { ticks_per_second }
 import ./paint/scene { Scene }
 import ./sandbox
 
 // More pixels than this cost frames, and brushwork doesn't need them.
 const most_pixels = 3_000_000.0
+
+const tick_ms: F64 = 1000.0 / F64(ticks_per_second)
+
+// A hidden tab gets no frames, and a slow device can't catch up, so a long gap counts as this.
+const longest_frame_ms = 70.0
 
 pub view Stage() {
   <canvas role="img" aria-label="A tower full of ink" on.mount={await animate(element)}></canvas>
@@ -18,8 +24,19 @@ fn pixel_size(canvas: HTMLCanvasElement) -> (Int, Int) {
 
 fn animate(canvas: HTMLCanvasElement) {
   var scene = Scene(canvas, 1, 1)
+  var last_frame = await Window.next_frame()
+
+  // Starting half a tick in keeps a 60 Hz screen's jitter from giving a frame two ticks or none.
+  var unspent_ms = tick_ms / 2.0
   loop {
-    _ = await Window.next_frame()
+    now = await Window.next_frame()
+    unspent_ms += min(now - last_frame, longest_frame_ms)
+    last_frame = now
+    while unspent_ms >= tick_ms {
+      sandbox.tick()
+      unspent_ms -= tick_ms
+    }
+
     (width, height) = pixel_size(canvas)
     if not scene.has_size(width, height) { scene = Scene(canvas, width, height) }
     scene.paint(sandbox.world)

@@ -52,6 +52,11 @@ pub fn Drop.become(edit self, form: Form) {
   @age = 0
 }
 
+pub fn Drop.push(edit self, x: F64, y: F64) {
+  @vx += x
+  @vy += y
+}
+
 pub fn Drop.is_within(self, reach: F64, x: F64, y: F64) -> Bool {
   (@x - x) * (@x - x) + (@y - y) * (@y - y) < reach * reach
 }

@@ -1,0 +1,78 @@
+// How wet ink runs. Crowded drops push each other apart and sparse ones cling together, after
+// Clavet's "Particle-based viscoelastic fluid simulation".
+import ./drop { Drop }
+import ./neighbors { Pair }
+import ./tower
+import ./windows { Windows }
+
+pub const gravity = 0.1
+
+const easy_crowding = 0.76
+const stiffness = 1.3
+const strongest_cling = -0.07
+const contact_push = 0.7
+
+// A drop this crowded is held up by the ones below it. Without that, nine floors of ink would
+// squash the lobby's, and the tower wouldn't stay brim full.
+const weightless_crowding = 1.16
+
+// An open window draws liquid toward it from this far away.
+const suction_reach = 30.0
+
+pub fn advance(edit drops: [Drop], windows: Windows) {
+  pairs = neighbors.pairs(drops)
+  measure_crowding(edit drops, pairs)
+  for pair in pairs { interact(edit drops, pair) }
+  for edit drop in drops {
+    if drop.form.is_liquid { run(edit drop, windows) }
+  }
+}
+
+fn measure_crowding(edit drops: [Drop], pairs: [Pair]) {
+  for edit drop in drops { drop.crowding = 0.0 }
+  for pair in pairs {
+    drops[pair.first].crowding += pair.closeness * pair.closeness
+    drops[pair.second].crowding += pair.closeness * pair.closeness
+  }
+}
+
+fn interact(edit drops: [Drop], pair: Pair) {
+  push = push_between(drops[pair.first], drops[pair.second], pair)
+  drops[pair.first].push(-push * pair.x, -push * pair.y)
+  drops[pair.second].push(push * pair.x, push * pair.y)
+}
+
+fn push_between(first: Drop, second: Drop, pair: Pair) -> F64 {
+  excess = (first.crowding + second.crowding) / 2.0 - easy_crowding
+  pressure =
+    max(excess * stiffness, strongest_cling) + contact_push * max(pair.closeness - 0.5, 0.0)
+  closing_speed = (first.vx - second.vx) * pair.x + (first.vy - second.vy) * pair.y
+  (pressure + closing_speed * 0.2) * pair.closeness
+}
+
+fn run(edit drop: Drop, windows: Windows) {
+  weight = (weightless_crowding - drop.crowding) / (weightless_crowding - easy_crowding)
+  drop.vy += gravity * weight.clamp(0.0, 1.0)
+  drag = 0.03 * min(drop.crowding, 1.0)
+  drop.push(-drop.vx * drag, -drop.vy * drag)
+  match drop.tile_below() {
+    :air => {}
+    // The steps are worn, so nothing comes to rest on them.
+    :step => drop.vx -= 0.16
+    :wall | :grille | :pane => drop.vx *= 0.96
+  }
+
+  draw_to_window(edit drop, windows, suction_reach, 0.1)
+  drop.glide()
+}
+
+pub fn draw_to_window(edit drop: Drop, windows: Windows, reach: F64, strength: F64) {
+  nearest = tower.nearest_window(drop.x, drop.y)
+  if not windows.is_open[nearest] { return }
+  pane = tower.openings[nearest].area
+  (dx, dy) = (pane.middle_x() - drop.x, pane.middle_y() - drop.y)
+  distance = (dx * dx + dy * dy).sqrt()
+  if distance < reach {
+    drop.push(dx / distance * strength, dy / distance * strength)
+  }
+}

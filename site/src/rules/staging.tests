@@ -1,0 +1,43 @@
+// Small worlds for the rules' tests.
+import ./darkness { Darkness }
+import ./dice { Dice }
+import ./drop { Drop, Form }
+import ./tower
+import ./world { World }
+
+// A block of drops that rests on a floor, starting at `left`.
+pub fn puddle(
+  floor: tower.Floor,
+  left: F64,
+  across: Int,
+  deep: Int,
+  form: Form = :wet,
+) -> List<Drop> {
+  var drops = List<Drop>(), dice = Dice(7)
+  for index in 0..across * deep {
+    x = left + F64(index % across) * 8.0 + dice.roll()
+    y = tower.floor_y(floor) - 3.5 - F64(index / across) * 8.0
+    var drop = Drop.at(x, y, quirk: dice.roll()) else panic("the puddle is in a wall")
+    drop.become(form)
+    drops.push(drop)
+  }
+
+  drops
+}
+
+// A tower with nobody in it, and just these drops.
+pub fn deserted(take drops: List<Drop>, seed: Int = 1) -> World {
+  World { darkness: Darkness(drops), dice: Dice(seed) }
+}
+
+pub fn run(edit world: World, seconds: Int) {
+  for _ in 0..seconds * 60 { world.advance() }
+}
+
+pub fn count(world: World, form: Form) -> Int {
+  world.darkness.drops.count(drop => drop.form == form)
+}
+
+pub fn ink_on(world: World, floor: Int) -> Int {
+  world.darkness.drops.count(drop => tower.floor_at(drop.y) == floor)
+}
