@@ -15,3 +15,16 @@ pub fn open_tower() -> BrowserTab {
 pub fn lightness(tab: BrowserTab, x: F64, y: F64) -> Int {
   tab.color_at(css("canvas"), x + 344.0, y + 142.0).g
 }
+
+pub fn point(tab: BrowserTab, x: F64, y: F64) { tab.point_at(css("canvas"), x + 344.0, y + 142.0) }
+
+pub fn click_at(tab: BrowserTab, x: F64, y: F64) {
+  point(tab, x, y)
+  tab.pointer_down()
+  tab.pointer_up()
+}
+
+// The average lightness of a row of points across the sky.
+pub fn sky_lightness(tab: BrowserTab, y: F64) -> Int {
+  [-300.0, -200.0, -100.0, 0.0, 100.0, 400.0, 500.0, 800.0].sum(x => lightness(tab, x, y)) / 8
+}

@@ -1,5 +1,6 @@
 // The canvas, and the loop that keeps it moving.
 import browser
+import ./paint/camera
 import ./rules/world { ticks_per_second }
 import ./paint/scene { Scene }
 import ./sandbox
@@ -13,7 +14,21 @@ const tick_ms: F64 = 1000.0 / F64(ticks_per_second)
 const longest_frame_ms = 70.0
 
 pub view Stage() {
-  <canvas role="img" aria-label="A tower full of ink" on.mount={await animate(element)}></canvas>
+  <canvas
+    role="img"
+    aria-label="A tower full of ink"
+    on.mount={await animate(element)}
+    on.pointerdown={
+      (x, y) = place_of(event)
+      sandbox.press(x, y)
+    }
+  ></canvas>
+}
+
+fn place_of(event: PointerEvent) -> (F64, F64) {
+  view = camera.view_for(event.width, event.height)
+  scale = view.width() / event.width
+  (view.left + event.x * scale, view.top + event.y * scale)
 }
 
 fn pixel_size(canvas: HTMLCanvasElement) -> (Int, Int) {

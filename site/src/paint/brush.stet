@@ -30,10 +30,12 @@ pub fn dice_at(x: F64, y: F64) -> Dice { Dice((x * 131.0 + y * 7919.0).to_int_cl
 
 // The outline of a stroke that lands heavily at `from`, bends toward `via`, and lifts off at `to`.
 pub fn stroke_shape(from: Point, via: Point, to: Point, width: F64) -> Path2D {
-  pressures = [0.45, 0.95, 1.0, 0.92, 0.85, 0.75, 0.6, 0.45, 0.2]
+  pressures = [0.2, 0.6, 0.88, 1.0, 1.0, 0.94, 0.86, 0.76, 0.62, 0.44, 0.14]
   var spine = List<Point>()
   for index in 0..pressures.size {
-    t = F64(index) / F64(pressures.size - 1)
+    // The points are closest together at the start, to round it.
+    share = F64(index) / F64(pressures.size - 1)
+    t = share * share.sqrt()
     spine.push(from * ((1.0 - t) * (1.0 - t)) + via * (2.0 * t * (1.0 - t)) + to * (t * t))
   }
 
@@ -62,6 +64,17 @@ pub fn ribbon(spine: [Point], widths: [F64]) -> Path2D {
 
 pub fn curve(pen: Pen, from: Point, via: Point, to: Point, width: F64) {
   pen.fill(stroke_shape(from, via, to, width))
+}
+
+// A stroke that's pointed at both ends. It's cheap enough to paint by the thousand.
+pub fn leaf(pen: Pen, from: Point, via: Point, to: Point, width: F64) {
+  along = to - from
+  bulge = at(-along.y, along.x) * (width / max(along.length(), 0.001))
+  pen.begin_path()
+  pen.move_to(from.x, from.y)
+  pen.quadratic_curve_to(via.x + bulge.x, via.y + bulge.y, to.x, to.y)
+  pen.quadratic_curve_to(via.x - bulge.x, via.y - bulge.y, from.x, from.y)
+  pen.fill()
 }
 
 // A line that's ruled by hand, so that it wavers and swells.
@@ -102,6 +115,22 @@ pub fn panel(pen: Pen, area: Area, color: Str, edge: F64 = 1.3) {
 pub fn circle(middle: Point, radius: F64) -> Path2D {
   shape = Path2D()
   shape.arc(middle.x, middle.y, radius, 0, tau)
+  shape
+}
+
+// A star with four points.
+pub fn sparkle(middle: Point, radius: F64) -> Path2D {
+  shape = Path2D()
+  shape.move_to(middle.x, middle.y - radius)
+  for tip in [at(1.0, 0.0), at(0.0, 1.0), at(-1.0, 0.0), at(0.0, -1.0)] {
+    shape.quadratic_curve_to(
+      middle.x,
+      middle.y,
+      middle.x + tip.x * radius,
+      middle.y + tip.y * radius,
+    )
+  }
+
   shape
 }
 

@@ -1,5 +1,8 @@
 // Puts the whole picture together, from back to front.
 import browser
+import ../rules/sky { Sky }
+import ./night
+import ./shutters
 import ../rules/light
 import ../rules/tower { Area }
 import ../rules/world { World }
@@ -9,14 +12,16 @@ import ./camera
 import ./ink
 import ./lighting
 
-// What never moves is painted once, on sheets that are the size of the canvas.
-pub type Scene { pen: Pen, view: Area, back: Pen, front: Pen }
+// What never moves is painted once, on sheets that are the size of the canvas. The night
+// builds up on a sheet too, which so far has `night_strokes` strokes on it.
+pub type Scene { pen: Pen, view: Area, night: Pen, back: Pen, front: Pen, night_strokes: Int = 0 }
 
 // Sets the canvas to this many pixels, which wipes it.
 pub fn Scene.new(canvas: HTMLCanvasElement, width: Int, height: Int) -> Scene {
   scene = Scene {
     pen: pen_for(canvas, width, height),
     view: camera.view_for(F64(width), F64(height)),
+    night: pen_for(document.create_element("canvas"), width, height),
     back: pen_for(document.create_element("canvas"), width, height),
     front: pen_for(document.create_element("canvas"), width, height),
   }
@@ -43,13 +48,23 @@ pub fn Scene.has_size(self, width: Int, height: Int) -> Bool {
   @pen.canvas.width == width and @pen.canvas.height == height
 }
 
-pub fn Scene.paint(self, world: World) {
-  @pen.fill_style = brush.paper
-  brush.cover(@pen, @view)
+pub fn Scene.paint(edit self, world: World) {
+  @paint_sky(world.darkness.sky)
   @lay(@back)
   lighting.paint_rooms(@pen, light.by_room(world.darkness))
-  ink.paint_pools(@pen, world.darkness)
+  ink.paint_pools(@pen, world.darkness, @view)
   @lay(@front)
+  shutters.paint(@pen, world.windows)
+}
+
+fn Scene.paint_sky(edit self, sky: Sky) {
+  night.bring_up_to_date(@night, @night_strokes, sky.settled, @view)
+  @night_strokes = sky.settled
+  @pen.fill_style = brush.paper
+  brush.cover(@pen, @view)
+  @lay(@night)
+  night.paint_bare_paper(@pen, @view)
+  night.paint_wisps(@pen, sky, @view)
 }
 
 fn Scene.lay(self, sheet: Pen) {

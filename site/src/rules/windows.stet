@@ -25,3 +25,18 @@ pub fn Windows.exit_for(self, drop: Drop) -> Facing? {
   opening = tower.openings[nearest]
   if opening.area.grown(exit_reach).has(drop.x, drop.y) { opening.facing } else { none }
 }
+
+// The window that a press at this point is meant for. Its target lies mostly outdoors, so that it's
+// large enough for a finger and still leaves the room free to pour into.
+pub fn pressed_at(x: F64, y: F64) -> Int? {
+  tower.openings.find_where(opening => {
+    outward = (x - opening.area.middle_x()) * opening.facing.x
+      + (y - opening.area.middle_y()) * opening.facing.y
+    sideways = (x - opening.area.middle_x()) * opening.facing.y
+      + (y - opening.area.middle_y()) * opening.facing.x
+    -8.0 <= outward <= 44.0 and sideways.abs() <= 32.0
+  })
+}
+
+expect pressed_at(4.0, 688.0) == 0 and pressed_at(540.0, 600.0) == 3
+expect pressed_at(432.0, -20.0) == 19 and pressed_at(20.0, 688.0) is none
