@@ -1,0 +1,116 @@
+// A member of the crew, and how they move and fall over. Nobody has any health to lose: each mishap
+// just leads on to the next, and the last leads back to work.
+import ./tower { Floor }
+
+pub type Role = cleaner | supervisor
+
+// `lasts` is in ticks. Without it, an activity goes on until something ends it, such as the floor.
+pub table Activity | lasts: Int? | is_on_feet: Bool {
+  walking          | none        | true
+  leaping          | none        | false
+  skidding         | 40          | true
+  tumbling         | none        | false
+  sprawled         | 70          | false
+  rising           | 30          | false
+}
+
+// How near someone's feet come to a wall, and to the ceiling.
+const elbow_room = 14.0
+const headroom = 32.0
+
+const gravity = 0.16
+const top_speed = 7.0
+
+// `x` and `y` are where the feet are, and `facing` is 1 for east or -1 for west. `ticks` is how
+// long this activity has gone on. `stride` is the distance walked, which swings the legs.
+pub data Person {
+  role: Role,
+  x: F64,
+  y: F64,
+  facing: F64 = 1.0,
+  vx: F64 = 0.0,
+  vy: F64 = 0.0,
+  activity: Activity = :walking,
+  ticks: Int = 0,
+  stride: F64 = 0.0,
+}
+
+pub fn Person.floor(self) -> Floor { tower.floor_at(@y) }
+
+// How far in front of this person something is.
+pub fn Person.distance_ahead(self, x: F64) -> F64 { (x - @x) * @facing }
+
+pub fn Person.is_at_wall(self) -> Bool { not has_room(@x + @facing * 2.0, @y) }
+pub fn Person.is_at_shaft(self) -> Bool { is_over_drop(@x + @facing * 3.0, @floor()) }
+
+fn is_over_drop(x: F64, floor: Floor) -> Bool { floor > 0 and tower.is_in_shaft(x) }
+
+fn has_room(x: F64, y: F64) -> Bool {
+  inside = tower.interior(tower.floor_at(y))
+  ceiling = if tower.is_in_shaft(x) { tower.tile_size } else { inside.top }
+  inside.left + elbow_room <= x <= inside.right - elbow_room and y >= ceiling + headroom
+}
+
+pub fn Person.begin(edit self, activity: Activity) {
+  @activity = activity
+  @ticks = 0
+}
+
+pub fn Person.launch(edit self, activity: Activity, vx: F64, vy: F64) {
+  @begin(activity)
+  @vx = vx.clamp(-top_speed, top_speed)
+  @vy = vy.clamp(-top_speed, top_speed)
+}
+
+pub fn Person.turn_round(edit self) { @facing = -@facing }
+
+pub fn Person.walk(edit self, speed: F64) {
+  @x += @facing * speed
+  @stride += speed
+}
+
+pub fn Person.skid(edit self, speed: F64) { @launch(:skidding, @facing * speed, 0.0) }
+
+// Does the part of a tick that the person has no say in.
+pub fn Person.carry_on(edit self) {
+  @ticks += 1
+  if @activity is :leaping | :tumbling { @fly() }
+  if @activity == :skidding { @slide() }
+  if @activity.lasts is some(limit) and @ticks >= limit { @finish() }
+}
+
+fn Person.finish(edit self) {
+  match @activity {
+    :skidding => @launch(:tumbling, @vx * 0.6, -2.8)
+    :sprawled => @begin(:rising)
+    else => @begin(:walking)
+  }
+}
+
+fn Person.slide(edit self) {
+  if not has_room(@x + @vx, @y) { return @launch(:tumbling, -@vx * 0.5, -2.6) }
+  @x += @vx
+  if is_over_drop(@x, @floor()) { @launch(:tumbling, @vx * 0.4, -1.0) }
+}
+
+fn Person.fly(edit self) {
+  if has_room(@x + @vx, @y) { @x += @vx } else { @vx *= -0.6 }
+  @vy = min(@vy + gravity, top_speed)
+  floor = @floor()
+  if @y + @vy >= tower.floor_y(floor) and not is_over_drop(@x, floor) {
+    @y = tower.floor_y(floor)
+    @land()
+  } else if has_room(@x, @y + @vy) {
+    @y += @vy
+    if @floor() != floor { @activity = :tumbling }
+  } else {
+    @vy *= -0.4
+  }
+}
+
+fn Person.land(edit self) {
+  if @activity == :leaping { return @begin(:walking) }
+  if @vy < 4.0 { return @begin(:sprawled) }
+  @vy *= -0.45
+  @vx *= 0.7
+}
