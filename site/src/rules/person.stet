@@ -7,6 +7,7 @@ pub type Role = cleaner | supervisor
 // `lasts` is in ticks. Without it, an activity goes on until something ends it, such as the floor.
 pub table Activity | lasts: Int? | is_on_feet: Bool {
   walking          | none        | true
+  heaving          | 44          | true
   leaping          | none        | false
   skidding         | 40          | true
   tumbling         | none        | false
@@ -41,9 +42,7 @@ pub fn Person.floor(self) -> Floor { tower.floor_at(@y) }
 pub fn Person.distance_ahead(self, x: F64) -> F64 { (x - @x) * @facing }
 
 pub fn Person.is_at_wall(self) -> Bool { not has_room(@x + @facing * 2.0, @y) }
-pub fn Person.is_at_shaft(self) -> Bool { is_over_drop(@x + @facing * 3.0, @floor()) }
-
-fn is_over_drop(x: F64, floor: Floor) -> Bool { floor > 0 and tower.is_in_shaft(x) }
+pub fn Person.is_at_shaft(self) -> Bool { tower.is_over_shaft(@x + @facing * 3.0, @y) }
 
 fn has_room(x: F64, y: F64) -> Bool {
   inside = tower.interior(tower.floor_at(y))
@@ -83,6 +82,10 @@ fn Person.finish(edit self) {
   match @activity {
     :skidding => @launch(:tumbling, @vx * 0.6, -2.8)
     :sprawled => @begin(:rising)
+    :heaving => {
+      @turn_round()
+      @begin(:walking)
+    }
     else => @begin(:walking)
   }
 }
@@ -90,14 +93,14 @@ fn Person.finish(edit self) {
 fn Person.slide(edit self) {
   if not has_room(@x + @vx, @y) { return @launch(:tumbling, -@vx * 0.5, -2.6) }
   @x += @vx
-  if is_over_drop(@x, @floor()) { @launch(:tumbling, @vx * 0.4, -1.0) }
+  if tower.is_over_shaft(@x, @y) { @launch(:tumbling, @vx * 0.4, -1.0) }
 }
 
 fn Person.fly(edit self) {
   if has_room(@x + @vx, @y) { @x += @vx } else { @vx *= -0.6 }
   @vy = min(@vy + gravity, top_speed)
   floor = @floor()
-  if @y + @vy >= tower.floor_y(floor) and not is_over_drop(@x, floor) {
+  if @y + @vy >= tower.floor_y(floor) and not tower.is_over_shaft(@x, @y) {
     @y = tower.floor_y(floor)
     @land()
   } else if has_room(@x, @y + @vy) {

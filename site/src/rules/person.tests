@@ -33,5 +33,5 @@ test "however someone is thrown, they're on their feet in ten seconds" (
   var person = Person { role: :cleaner, x: 70.0 + F64(along) * 1.45, y: tower.floor_y(floor) }
   person.launch(:tumbling, F64(vx) / 8.0, F64(vy) / 8.0)
   expect play_out(edit person).last() == :walking
-  expect person.y == tower.floor_y(person.floor()) and not is_over_drop(person.x, person.floor())
+  expect person.y == tower.floor_y(person.floor()) and not tower.is_over_shaft(person.x, person.y)
 }

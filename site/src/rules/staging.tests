@@ -1,4 +1,5 @@
 // Small worlds for the rules' tests.
+import ./person { Person, Role }
 import ./darkness { Darkness }
 import ./dice { Dice }
 import ./drop { Drop, Form }
@@ -28,6 +29,11 @@ pub fn puddle(
 // A tower with nobody in it, and just these drops.
 pub fn deserted(take drops: List<Drop>, seed: Int = 1) -> World {
   World { darkness: Darkness(drops), dice: Dice(seed) }
+}
+
+// The same, with one person, who faces east.
+pub fn staffed(take drops: List<Drop>, role: Role, floor: tower.Floor, x: F64) -> World {
+  World { ..deserted(drops), people: [Person { role, x, y: tower.floor_y(floor) }] }
 }
 
 pub fn run(edit world: World, seconds: Int) {

@@ -68,6 +68,9 @@ pub fn interior(floor: Floor) -> Area {
 
 pub fn is_in_shaft(x: F64) -> Bool { shaft_left <= x < shaft_right }
 
+// The lobby's floor runs right across the bottom of the shaft.
+pub fn is_over_shaft(x: F64, y: F64) -> Bool { is_in_shaft(x) and floor_at(y) > 0 }
+
 pub data Room { floor: Floor, wing: Wing, area: Area }
 
 // The rooms are numbered from west to east, and then upward.

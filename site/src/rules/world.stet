@@ -1,4 +1,6 @@
 // The whole sandbox, and what happens in it at each tick.
+import ./crew
+import ./person { Person }
 import ./flow
 import ./darkness { Darkness }
 import ./dice { Dice }
@@ -6,17 +8,26 @@ import ./windows { Windows }
 
 pub const ticks_per_second = 60
 
-pub data World { darkness: Darkness, dice: Dice, windows: Windows = Windows() }
+pub data World {
+  darkness: Darkness,
+  dice: Dice,
+  people: List<Person> = [],
+  windows: Windows = Windows(),
+}
 
 pub fn World.new(seed: Int) -> World {
   var dice = Dice(seed)
-  World { darkness: Darkness.brim_full(edit dice), dice }
+  World { darkness: Darkness.brim_full(edit dice), people: crew.hire(edit dice), dice }
 }
 
 pub fn World.advance(edit self) {
   // Darkness gets out only by an open window.
   claim if not old @windows.is_open.has(true) { @darkness.drops.size == old @darkness.drops.size }
 
-  @darkness.stir((edit drops) => flow.advance(edit drops, @windows))
+  @darkness.stir((edit drops) => {
+    crew.advance(edit @people, edit drops, edit @dice)
+    flow.advance(edit drops, @windows)
+  })
+
   @darkness.spill(@windows)
 }

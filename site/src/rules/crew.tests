@@ -1,0 +1,21 @@
+import ./staging { ink_on, puddle, staffed }
+
+test "a cleaner pushes a puddle down the stairs, onto the floor below" {
+  var world = staffed(puddle(3, 100.0, 8, 1), :cleaner, 3, 60.0)
+  staging.run(edit world, 7)
+  expect ink_on(world, 3) == 0 and ink_on(world, 2) >= 6
+}
+
+test "a cleaner heaves a puddle out of the window, if it's open" {
+  is_open = each(true, false)
+  var world = staffed(puddle(0, 440.0, 5, 1), :cleaner, 0, 410.0)
+  world.windows.set_all(is_open)
+  staging.run(edit world, 5)
+  expect world.darkness.drops.size == (if is_open { 0 } else { 5 })
+}
+
+test "the supervisor does no mopping" {
+  var world = staffed(puddle(3, 100.0, 3, 1), :supervisor, 3, 60.0)
+  staging.run(edit world, 5)
+  expect ink_on(world, 3) == 3
+}

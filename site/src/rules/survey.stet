@@ -1,0 +1,22 @@
+// Where the work is. The drops are sorted by floor once a tick, so that each person only has to
+// look through their own floor's.
+import ./drop { Drop }
+import ./tower { Floor }
+
+pub type Survey { by_floor: List<List<Int>> }
+
+pub fn Survey.new(drops: [Drop]) -> Survey {
+  var by_floor = List.filled(tower.floor_count, List<Int>())
+  for index, drop in drops {
+    if can_be_mopped(drop) { by_floor[tower.floor_at(drop.y)].push(index) }
+  }
+
+  Survey { by_floor }
+}
+
+fn can_be_mopped(drop: Drop) -> Bool {
+  drop.form is :wet | :tacky | :glued | :dried and not tower.is_over_shaft(drop.x, drop.y)
+}
+
+// The indexes of the drops on this floor that a mop could get at.
+pub fn Survey.on(self, floor: Floor) -> [Int] { @by_floor[floor] }
