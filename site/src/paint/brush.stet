@@ -13,6 +13,7 @@ pub const gray = "#8d8c8c"
 pub const vermilion = "#d2402a"
 pub const amber = "#e3a52b"
 pub const blue = "#5b9fd0"
+pub const wood = "#9a6b35"
 pub const pink = "#ec9bb4"
 
 pub fn ink_wash(strength: F64) -> Text { "rgb(13 14 20 / {strength})" }
@@ -24,6 +25,7 @@ pub Point is vector
 pub fn at(x: F64, y: F64) -> Point { Point { x, y } }
 pub fn toward(angle: F64) -> Point { at(angle.cos(), angle.sin()) }
 pub fn Point.length(self) -> F64 { (@x * @x + @y * @y).sqrt() }
+pub fn Point.direction(self) -> Point { self / max(@length(), 0.001) }
 
 // Two numbers always give the same dice, so that a mark doesn't flicker when it's painted again.
 pub fn dice_at(x: F64, y: F64) -> Dice { Dice((x * 131.0 + y * 7919.0).to_int_clamped()) }
@@ -46,7 +48,7 @@ pub fn stroke_shape(from: Point, via: Point, to: Point, width: F64) -> Path2D {
 pub fn ribbon(spine: [Point], widths: [F64]) -> Path2D {
   offsets = List.filled_by(spine.size, index => {
     along = spine[min(index + 1, spine.size - 1)] - spine[max(index - 1, 0)]
-    at(-along.y, along.x) * (widths[index] / 2.0 / max(along.length(), 0.001))
+    at(-along.y, along.x).direction() * (widths[index] / 2.0)
   })
 
   shape = Path2D()
@@ -69,7 +71,7 @@ pub fn curve(pen: Pen, from: Point, via: Point, to: Point, width: F64) {
 // A stroke that's pointed at both ends. It's cheap enough to paint by the thousand.
 pub fn leaf(pen: Pen, from: Point, via: Point, to: Point, width: F64) {
   along = to - from
-  bulge = at(-along.y, along.x) * (width / max(along.length(), 0.001))
+  bulge = at(-along.y, along.x).direction() * width
   pen.begin_path()
   pen.move_to(from.x, from.y)
   pen.quadratic_curve_to(via.x + bulge.x, via.y + bulge.y, to.x, to.y)

@@ -35,10 +35,9 @@ fn wind(point: Point, view: Area) -> Point {
     + 0.2 * (point.x / 67.0 - point.y / 190.0).sin()
   from_moon = point - moon(view)
   distance = max(from_moon.length(), 1.0)
-  around = at(-from_moon.y, from_moon.x) * (if from_moon.y > 0.0 { -1.0 } else { 1.0 }) / distance
+  around = at(-from_moon.y, from_moon.x) / distance
   curl = (1.5 - distance / 170.0).clamp(0.0, 1.0)
-  blend = around * curl + brush.toward(wave) * (1.0 - curl)
-  blend / max(blend.length(), 0.001)
+  (around * curl + brush.toward(wave) * (1.0 - curl)).direction()
 }
 
 // A wash, with a darker streak where the bristles were loaded.

@@ -1,5 +1,6 @@
 // Puts the whole picture together, from back to front.
 import browser
+import ./figure
 import ../rules/sky { Sky }
 import ./night
 import ./shutters
@@ -55,6 +56,7 @@ pub fn Scene.paint(edit self, world: World) {
   ink.paint_pools(@pen, world.darkness, @view)
   @lay(@front)
   shutters.paint(@pen, world.windows)
+  for person in world.people { figure.paint(@pen, person) }
 }
 
 fn Scene.paint_sky(edit self, sky: Sky) {
