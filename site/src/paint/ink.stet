@@ -5,7 +5,7 @@ import ./night
 import ../rules/tower { Area }
 import ../rules/darkness { Darkness }
 import ./blots { Blots }
-import ./brush { Pen }
+import ./brush { Pen, at }
 
 // For this many ticks, a wisp is still part of the gush from its window.
 const gush_ticks = 30
@@ -32,4 +32,33 @@ fn add_drop(edit blots: Blots, drop: Drop, depth: F64) {
   if drop.crowding < 0.6 {
     blots.add(drop.x - drop.vx * 1.8, drop.y - drop.vy * 1.8, 6.0, depth * 0.7)
   }
+}
+
+// Dried ink is matte and a little brown.
+const stain_color = "rgb(48 37 32 / 0.8)"
+
+pub fn paint_stains(pen: Pen, drops: [Drop]) {
+  pen.fill_style = stain_color
+  for drop in drops {
+    if drop.form is not :dried | :smoldering { continue }
+    if drop.tile_below() == :air { paint_splotch(pen, drop) } else { paint_crust(pen, drop) }
+  }
+}
+
+fn paint_crust(pen: Pen, drop: Drop) {
+  (middle, half) = (at(drop.x, drop.y + 2.2), at(4.5 + 2.5 * drop.quirk, 0.0))
+  brush.leaf(pen, middle - half, middle - at(0.0, 4.5), middle + half, 4.5)
+  brush.dot(pen, drop.x + 8.0 * drop.quirk - 4.0, drop.y - 3.6, 0.8)
+}
+
+// A mark on the wallpaper, with spatters round it and a run beneath it.
+fn paint_splotch(pen: Pen, drop: Drop) {
+  var dice = brush.dice_at(drop.x, drop.y)
+  middle = at(drop.x, drop.y)
+  for spread in [1.0, 2.5, 3.5, 6.0, 7.0] {
+    brush.dot(pen, drop.x + dice.wobble(spread), drop.y + dice.wobble(spread), 4.0 - spread * 0.48)
+  }
+
+  run = at(0.0, min(dice.between(8.0, 20.0), tower.floor_y(tower.floor_at(drop.y)) - drop.y))
+  brush.leaf(pen, middle, middle + run * 0.9, middle + run, 1.8)
 }

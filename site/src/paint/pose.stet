@@ -28,6 +28,10 @@ pub fn of(person: Person) -> Pose {
   match person.activity {
     :walking if person.role == :cleaner => mopping(person.stride)
     :walking => Pose { neck: at(-2.0, -29.0), feet: striding(person.stride) }
+    :scrubbing => {
+      stain = at(mop.reach + 5.0 * (ticks * 0.5).sin(), person.scrubbing_y - person.y)
+      wielding(stain, 5.0 + stain.y / 8.0)
+    }
     :heaving => heaving(ticks)
     :leaping => Pose { ..flailing(0.0), feet: [at(-13.0, -8.0), at(14.0, -12.0)] }
     :skidding => Pose { ..flailing(ticks), feet: striding(ticks * 3.5), turn: -0.75 * progress }

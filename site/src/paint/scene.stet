@@ -53,6 +53,7 @@ pub fn Scene.paint(edit self, world: World) {
   @paint_sky(world.darkness.sky)
   @lay(@back)
   lighting.paint_rooms(@pen, light.by_room(world.darkness))
+  ink.paint_stains(@pen, world.darkness.drops)
   ink.paint_pools(@pen, world.darkness, @view)
   @lay(@front)
   shutters.paint(@pen, world.windows)

@@ -30,15 +30,29 @@ pub fn advance(edit crew: [Person], edit drops: [Drop], edit dice: Dice) {
     person.carry_on()
     nearby = survey.on(person.floor()).filter(index => (drops[index].x - person.x).abs() < 30.0)
     match person.activity {
-      :walking => {
-        if person.role == :cleaner { mop.push(person, edit drops, nearby) }
-        step_forward(edit person, edit dice)
-        risk_slipping(edit person, drops, nearby, edit dice)
-      }
+      :walking => press_on(edit person, edit drops, nearby, edit dice)
+      :scrubbing => mop.scrub(person, edit drops, nearby)
       :heaving if person.ticks == heave_tick => mop.heave(person, edit drops, nearby, edit dice)
       else => {}
     }
   }
+}
+
+fn press_on(edit person: Person, edit drops: [Drop], nearby: [Int], edit dice: Dice) {
+  if person.role == :cleaner {
+    if mop.next_stain_y(person, drops, nearby) is some(y) {
+      person.scrubbing_y = y
+      return person.begin(:scrubbing)
+    }
+
+    mop.push(person, edit drops, nearby)
+  }
+
+  if nearby.first_where(index => is_underfoot(drops[index], person)) is some(underfoot) {
+    if dice.chance(0.002 + 0.01 * drops[underfoot].thinness) { return person.skid(1.5) }
+  }
+
+  step_forward(edit person, edit dice)
 }
 
 fn step_forward(edit person: Person, edit dice: Dice) {
@@ -50,12 +64,6 @@ fn step_forward(edit person: Person, edit dice: Dice) {
   } else {
     person.walk(mopping_speed)
   }
-}
-
-fn risk_slipping(edit person: Person, drops: [Drop], nearby: [Int], edit dice: Dice) {
-  if person.activity != :walking { return }
-  underfoot = nearby.first_where(index => is_underfoot(drops[index], person)) else return
-  if dice.chance(0.0012 + 0.01 * drops[underfoot].thinness) { person.skid(1.5) }
 }
 
 fn is_underfoot(drop: Drop, person: Person) -> Bool {

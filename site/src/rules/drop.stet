@@ -35,6 +35,7 @@ pub type Drop {
   pub age: Int = 0,
   pub thinness: F64 = 0.0,
   pub crowding: F64 = 0.0,
+  pub is_buried: Bool = false,
   pub wearer: Int = 0,
 }
   // Ink is never lost inside a wall or outside the tower, where nobody could mop it.
@@ -50,6 +51,11 @@ pub fn Drop.at(x: F64, y: F64, quirk: F64 = 0.5) -> Drop? {
 pub fn Drop.become(edit self, form: Form) {
   @form = form
   @age = 0
+}
+
+pub fn Drop.stop(edit self) {
+  @vx = 0.0
+  @vy = 0.0
 }
 
 pub fn Drop.push(edit self, x: F64, y: F64) {

@@ -16,23 +16,29 @@ const contact_push = 0.7
 // squash the lobby's, and the tower wouldn't stay brim full.
 const weightless_crowding = 1.16
 
+const evaporation = 0.0003
+
 // An open window draws liquid toward it from this far away.
 const suction_reach = 30.0
 
-pub fn advance(edit drops: [Drop], windows: Windows) {
+// Lets each drop push on its neighbors.
+pub fn jostle(edit drops: [Drop]) {
   pairs = neighbors.pairs(drops)
   measure_crowding(edit drops, pairs)
   for pair in pairs { interact(edit drops, pair) }
-  for edit drop in drops {
-    if drop.form.is_liquid { run(edit drop, windows) }
-  }
 }
 
 fn measure_crowding(edit drops: [Drop], pairs: [Pair]) {
-  for edit drop in drops { drop.crowding = 0.0 }
+  for edit drop in drops {
+    drop.crowding = 0.0
+    drop.is_buried = false
+  }
+
   for pair in pairs {
     drops[pair.first].crowding += pair.closeness * pair.closeness
     drops[pair.second].crowding += pair.closeness * pair.closeness
+    if pair.y > 0.6 { drops[pair.second].is_buried = true }
+    if pair.y < -0.6 { drops[pair.first].is_buried = true }
   }
 }
 
@@ -50,7 +56,7 @@ fn push_between(first: Drop, second: Drop, pair: Pair) -> F64 {
   (pressure + closing_speed * 0.2) * pair.closeness
 }
 
-fn run(edit drop: Drop, windows: Windows) {
+pub fn run(edit drop: Drop, windows: Windows) {
   weight = (weightless_crowding - drop.crowding) / (weightless_crowding - easy_crowding)
   drop.vy += gravity * weight.clamp(0.0, 1.0)
   drag = 0.03 * min(drop.crowding, 1.0)
@@ -62,6 +68,7 @@ fn run(edit drop: Drop, windows: Windows) {
     :wall | :grille | :pane => drop.vx *= 0.96
   }
 
+  drop.thinness = max(drop.thinness - evaporation, 0.0)
   draw_to_window(edit drop, windows, suction_reach, 0.1)
   drop.glide()
 }

@@ -29,3 +29,31 @@ pub fn heave(cleaner: Person, edit drops: [Drop], nearby: [Int], edit dice: Dice
     }
   }
 }
+
+fn is_stain_in_reach(drop: Drop, cleaner: Person) -> Bool {
+  drop.form == :dried and -2.0 < cleaner.distance_ahead(drop.x) < reach + 8.0
+}
+
+// The height of a stain that the mop has come to, if there is one.
+pub fn next_stain_y(cleaner: Person, drops: [Drop], nearby: [Int]) -> F64? {
+  stain = try nearby.first_where(index => {
+    is_stain_in_reach(drops[index], cleaner) and cleaner.distance_ahead(drops[index].x) < reach
+  })
+
+  drops[stain].y
+}
+
+pub fn scrub(cleaner: Person, edit drops: [Drop], nearby: [Int]) {
+  for index in nearby {
+    edit drop = drops[index]
+    has_loosened = F64(cleaner.ticks) > 40.0 + 35.0 * drop.quirk
+    if has_loosened
+        and is_stain_in_reach(drop, cleaner)
+        and (drop.y - cleaner.scrubbing_y).abs() < 14.0 {
+      drop.become(:wet)
+
+      // The mop is damp, which keeps the ink from drying again on its way down the wall.
+      drop.thinness = 0.2
+    }
+  }
+}

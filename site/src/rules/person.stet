@@ -8,6 +8,7 @@ pub type Role = cleaner | supervisor
 pub table Activity | lasts: Int? | is_on_feet: Bool {
   walking          | none        | true
   heaving          | 44          | true
+  scrubbing        | 80          | true
   leaping          | none        | false
   skidding         | 40          | true
   tumbling         | none        | false
@@ -34,6 +35,7 @@ pub data Person {
   activity: Activity = :walking,
   ticks: Int = 0,
   stride: F64 = 0.0,
+  scrubbing_y: F64 = 0.0,
 }
 
 pub fn Person.floor(self) -> Floor { tower.floor_at(@y) }

@@ -1,4 +1,6 @@
 // The whole sandbox, and what happens in it at each tick.
+import ./drop { Drop }
+import ./drying
 import ./crew
 import ./person { Person }
 import ./flow
@@ -26,8 +28,20 @@ pub fn World.advance(edit self) {
 
   @darkness.stir((edit drops) => {
     crew.advance(edit @people, edit drops, edit @dice)
-    flow.advance(edit drops, @windows)
+    flow.jostle(edit drops)
+    for edit drop in drops { advance_drop(edit drop, @windows, edit @dice) }
   })
 
   @darkness.spill(@windows)
+}
+
+fn advance_drop(edit drop: Drop, windows: Windows, edit dice: Dice) {
+  drop.age += 1
+  match drop.form {
+    :wet => {
+      flow.run(edit drop, windows)
+      drying.advance(edit drop, edit dice)
+    }
+    else => drop.stop()
+  }
 }
