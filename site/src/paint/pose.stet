@@ -27,7 +27,9 @@ pub fn of(person: Person) -> Pose {
   progress = ticks / F64(person.activity.lasts else 1)
   match person.activity {
     :walking if person.role == :cleaner => mopping(person.stride)
-    :walking => Pose { neck: at(-2.0, -29.0), feet: striding(person.stride) }
+    :admiring => Pose { neck: at(-2.5 + (ticks * 0.15).sin(), -29.5), mop_head: at(10.0, -42.0) }
+    :cheering => cheering(progress + person.x)
+    :walking | :on_stairs => Pose { neck: at(-2.0, -29.0), feet: striding(person.stride) }
     :scrubbing => {
       stain = at(mop.reach + 5.0 * (ticks * 0.5).sin(), person.scrubbing_y - person.y)
       wielding(stain, 5.0 + stain.y / 8.0)
@@ -65,6 +67,16 @@ fn heaving(ticks: F64) -> Pose {
   swing = ((ticks - F64(crew.heave_tick) + 3.0) / 8.0).clamp(0.0, 1.0)
   mop_head = at(-2.0, -22.0) + brush.toward(0.95 - 2.1 * swing) * 24.0
   Pose { ..wielding(mop_head, 5.0 - 10.0 * swing), feet: [at(-8.0, 0.0), at(6.0, -4.0 * swing)] }
+}
+
+fn cheering(jumps: F64) -> Pose {
+  height = (jumps * pi).sin().abs()
+  Pose {
+    feet: [at(-4.0 - 5.0 * height, -3.0 * height), at(4.0 + 5.0 * height, -4.0 * height)],
+    hands: [at(-11.0, -30.0 - 9.0 * height), at(11.0, -28.0 - 7.0 * height)],
+    mop_head: at(14.0 + 6.0 * height, -50.0),
+    sink: -13.0 * height,
+  }
 }
 
 fn flailing(ticks: F64) -> Pose {

@@ -1,4 +1,5 @@
 // What the cleaners and their supervisor decide to do.
+import ./rota
 import ./dice { Dice }
 import ./drop { Drop }
 import ./mop
@@ -6,28 +7,35 @@ import ./person { Person }
 import ./survey { Survey }
 import ./tower
 
-const mopping_speed = 0.5
+const mopping_speed = 0.45
+const hurrying_speed = 0.9
 
 // This is the tick of a heave at which the mop comes up.
 pub const heave_tick = 18
 
 // There's a cleaner for each floor, and the supervisor comes last.
 pub fn hire(edit dice: Dice) -> List<Person> {
-  var crew = List.filled_by(tower.floor_count, floor => Person {
-    role: :cleaner,
-    x: [250.0, 420.0, 100.0][floor % 3] + dice.wobble(20.0),
-    y: tower.floor_y(floor),
-    facing: if dice.chance(0.5) { 1.0 } else { -1.0 },
-  })
+  var crew = List<Person>()
+  for floor in tower.floors {
+    var cleaner = Person(:cleaner, floor, [250.0, 420.0, 100.0][floor % 3] + dice.wobble(20.0))
+    if dice.chance(0.5) { cleaner.turn_round() }
+    crew.push(cleaner)
+  }
 
-  crew.push(Person { role: :supervisor, x: 230.0, y: tower.floor_y(tower.top_floor) })
+  crew.push(Person(:supervisor, tower.top_floor, 230.0))
   crew
 }
 
 pub fn advance(edit crew: [Person], edit drops: [Drop], edit dice: Dice) {
   survey = Survey(drops)
-  for edit person in crew {
+  for number in 0..crew.size {
+    if is_between_jobs(crew[number]) {
+      crew[number].post = rota.next_post(crew, number, survey, edit dice)
+    }
+
+    edit person = crew[number]
     person.carry_on()
+    if person.activity == :walking { choose_course(edit person, drops, survey) }
     nearby = survey.on(person.floor()).filter(index => (drops[index].x - person.x).abs() < 30.0)
     match person.activity {
       :walking => press_on(edit person, edit drops, nearby, edit dice)
@@ -36,6 +44,20 @@ pub fn advance(edit crew: [Person], edit drops: [Drop], edit dice: Dice) {
       else => {}
     }
   }
+}
+
+fn is_between_jobs(person: Person) -> Bool {
+  person.activity is :heaving | :admiring | :rising and person.activity.lasts == person.ticks + 1
+}
+
+fn choose_course(edit person: Person, drops: [Drop], survey: Survey) {
+  if drops.is_empty() { return person.begin(:cheering) }
+  if person.floor() != person.post { return rota.head_for_post(edit person) }
+  if person.role == :supervisor { return }
+
+  work = survey.on(person.floor())
+  if work.is_empty() { return person.begin(:admiring) }
+  if not work.any(index => person.distance_ahead(drops[index].x) > -2.0) { person.turn_round() }
 }
 
 fn press_on(edit person: Person, edit drops: [Drop], nearby: [Int], edit dice: Dice) {
@@ -57,12 +79,14 @@ fn press_on(edit person: Person, edit drops: [Drop], nearby: [Int], edit dice: D
 
 fn step_forward(edit person: Person, edit dice: Dice) {
   if person.is_at_wall() {
-    if person.role == :cleaner { person.begin(:heaving) } else { person.turn_round() }
+    if person.role == :cleaner { return person.begin(:heaving) }
+    person.turn_round()
+    person.begin(:admiring)
   } else if person.is_at_shaft() {
     falls_short = dice.chance(0.15)
     person.launch(:leaping, person.facing * (if falls_short { 0.7 } else { 1.6 }), -2.6)
   } else {
-    person.walk(mopping_speed)
+    person.walk(if person.floor() == person.post { mopping_speed } else { hurrying_speed })
   }
 }
 

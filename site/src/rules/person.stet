@@ -4,16 +4,21 @@ import ./tower { Floor }
 
 pub type Role = cleaner | supervisor
 
+const ticks_per_flight = 80
+
 // `lasts` is in ticks. Without it, an activity goes on until something ends it, such as the floor.
-pub table Activity | lasts: Int? | is_on_feet: Bool {
-  walking          | none        | true
-  heaving          | 44          | true
-  scrubbing        | 80          | true
-  leaping          | none        | false
-  skidding         | 40          | true
-  tumbling         | none        | false
-  sprawled         | 70          | false
-  rising           | 30          | false
+pub table Activity | lasts: Int?      | is_on_feet: Bool {
+  walking          | none             | true
+  heaving          | 44               | true
+  scrubbing        | 80               | true
+  admiring         | 130              | true
+  cheering         | 48               | true
+  on_stairs        | ticks_per_flight | true
+  leaping          | none             | false
+  skidding         | 40               | true
+  tumbling         | none             | false
+  sprawled         | 70               | false
+  rising           | 30               | false
 }
 
 // How near someone's feet come to a wall, and to the ceiling.
@@ -24,9 +29,11 @@ const gravity = 0.16
 const top_speed = 7.0
 
 // `x` and `y` are where the feet are, and `facing` is 1 for east or -1 for west. `ticks` is how
-// long this activity has gone on. `stride` is the distance walked, which swings the legs.
+// long this activity has gone on. `stride` is the distance walked, which swings the legs. `post` is
+// the floor that they mean to be on.
 pub data Person {
   role: Role,
+  post: Floor,
   x: F64,
   y: F64,
   facing: F64 = 1.0,
@@ -36,6 +43,10 @@ pub data Person {
   ticks: Int = 0,
   stride: F64 = 0.0,
   scrubbing_y: F64 = 0.0,
+}
+
+pub fn Person.new(role: Role, floor: Floor, x: F64) -> Person {
+  Person { role, post: floor, x, y: tower.floor_y(floor) }
 }
 
 pub fn Person.floor(self) -> Floor { tower.floor_at(@y) }
@@ -70,12 +81,27 @@ pub fn Person.walk(edit self, speed: F64) {
   @stride += speed
 }
 
+pub fn Person.take_stairs(edit self, is_going_up: Bool) {
+  @facing = if is_going_up { 1.0 } else { -1.0 }
+  (run, rise) = (tower.stairs_right - tower.stairs_left, tower.floor_height)
+  @launch(
+    :on_stairs,
+    @facing * run / F64(ticks_per_flight),
+    -@facing * rise / F64(ticks_per_flight),
+  )
+}
+
 pub fn Person.skid(edit self, speed: F64) { @launch(:skidding, @facing * speed, 0.0) }
 
 // Does the part of a tick that the person has no say in.
 pub fn Person.carry_on(edit self) {
   @ticks += 1
   if @activity is :leaping | :tumbling { @fly() }
+  if @activity == :on_stairs {
+    @walk(@vx.abs())
+    @y += @vy
+  }
+
   if @activity == :skidding { @slide() }
   if @activity.lasts is some(limit) and @ticks >= limit { @finish() }
 }

@@ -11,14 +11,14 @@ fn play_out(edit person: Person) -> List<Activity> {
 }
 
 test "a skid ends in a pratfall, and then in getting up" {
-  var person = Person { role: :cleaner, x: 60.0, y: 400.0, facing: each(1.0, -1.0) }
+  var person = Person { ..Person(:cleaner, 4, 60.0), facing: each(1.0, -1.0) }
   person.skid(1.6)
   expect play_out(edit person) == [:skidding, :tumbling, :sprawled, :rising, :walking]
   expect person.y == 400.0
 }
 
 test "someone who skids into the lift shaft ends up further down" {
-  var person = Person { role: :cleaner, x: 330.0, y: 80.0 }
+  var person = Person(:cleaner, 8, 330.0)
   person.skid(1.6)
   expect play_out(edit person).last() == :walking
   expect person.y > 80.0
@@ -30,7 +30,7 @@ test "however someone is thrown, they're on their feet in ten seconds" (
   vx: i8,
   vy: i8,
 ) {
-  var person = Person { role: :cleaner, x: 70.0 + F64(along) * 1.45, y: tower.floor_y(floor) }
+  var person = Person(:cleaner, floor, 70.0 + F64(along) * 1.45)
   person.launch(:tumbling, F64(vx) / 8.0, F64(vy) / 8.0)
   expect play_out(edit person).last() == :walking
   expect person.y == tower.floor_y(person.floor()) and not tower.is_over_shaft(person.x, person.y)

@@ -33,7 +33,7 @@ pub fn deserted(take drops: List<Drop>, seed: Int = 1) -> World {
 
 // The same, with one person, who faces east.
 pub fn staffed(take drops: List<Drop>, role: Role, floor: tower.Floor, x: F64) -> World {
-  World { ..deserted(drops), people: [Person { role, x, y: tower.floor_y(floor) }] }
+  World { ..deserted(drops), people: [Person(role, floor, x)] }
 }
 
 pub fn run(edit world: World, seconds: Int) {

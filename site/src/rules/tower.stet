@@ -26,6 +26,8 @@ pub const room_count = floor_count * 3
 
 pub type Floor = Int where 0 <= it < floor_count
 
+pub const floors: List<Floor> = List.filled_by(floor_count, floor => floor)
+
 // A vent runs up through all the rooms of a wing.
 pub table Wing | vent_x: F64 {
   west         | 80.0
