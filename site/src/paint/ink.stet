@@ -62,3 +62,13 @@ fn paint_splotch(pen: Pen, drop: Drop) {
   run = at(0.0, min(dice.between(8.0, 20.0), tower.floor_y(tower.floor_at(drop.y)) - drop.y))
   brush.leaf(pen, middle, middle + run * 0.9, middle + run, 1.8)
 }
+
+// This goes over the people who are wearing it.
+pub fn paint_carried(pen: Pen, drops: [Drop]) {
+  for drop in drops {
+    if drop.form == :on_shoes {
+      pen.fill_style = brush.ink
+      brush.dot(pen, drop.x + 8.0 * drop.quirk - 4.0, drop.y + 1.0, 2.6)
+    }
+  }
+}

@@ -58,6 +58,7 @@ pub fn Scene.paint(edit self, world: World) {
   @lay(@front)
   shutters.paint(@pen, world.windows)
   for person in world.people { figure.paint(@pen, person) }
+  ink.paint_carried(@pen, world.darkness.drops)
 }
 
 fn Scene.paint_sky(edit self, sky: Sky) {

@@ -1,4 +1,5 @@
 // What the cleaners and their supervisor decide to do.
+import ./tracks
 import ./rota
 import ./dice { Dice }
 import ./drop { Drop }
@@ -37,6 +38,7 @@ pub fn advance(edit crew: [Person], edit drops: [Drop], edit dice: Dice) {
     person.carry_on()
     if person.activity == :walking { choose_course(edit person, drops, survey) }
     nearby = survey.on(person.floor()).filter(index => (drops[index].x - person.x).abs() < 30.0)
+    tracks.tread(person, number, edit drops, nearby, survey.carried_by(number, drops))
     match person.activity {
       :walking => press_on(edit person, edit drops, nearby, edit dice)
       :scrubbing => mop.scrub(person, edit drops, nearby)
@@ -70,7 +72,7 @@ fn press_on(edit person: Person, edit drops: [Drop], nearby: [Int], edit dice: D
     mop.push(person, edit drops, nearby)
   }
 
-  if nearby.first_where(index => is_underfoot(drops[index], person)) is some(underfoot) {
+  if nearby.first_where(index => person.is_standing_in(drops[index])) is some(underfoot) {
     if dice.chance(0.002 + 0.01 * drops[underfoot].thinness) { return person.skid(1.5) }
   }
 
@@ -88,8 +90,4 @@ fn step_forward(edit person: Person, edit dice: Dice) {
   } else {
     person.walk(if person.floor() == person.post { mopping_speed } else { hurrying_speed })
   }
-}
-
-fn is_underfoot(drop: Drop, person: Person) -> Bool {
-  drop.form == :wet and drop.is_within(8.0, person.x, person.y)
 }

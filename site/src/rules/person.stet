@@ -1,5 +1,6 @@
 // A member of the crew, and how they move and fall over. Nobody has any health to lose: each mishap
 // just leads on to the next, and the last leads back to work.
+import ./drop { Drop }
 import ./tower { Floor }
 
 pub type Role = cleaner | supervisor
@@ -53,6 +54,10 @@ pub fn Person.floor(self) -> Floor { tower.floor_at(@y) }
 
 // How far in front of this person something is.
 pub fn Person.distance_ahead(self, x: F64) -> F64 { (x - @x) * @facing }
+
+pub fn Person.is_standing_in(self, drop: Drop) -> Bool {
+  drop.form == :wet and drop.is_within(8.0, @x, @y)
+}
 
 pub fn Person.is_at_wall(self) -> Bool { not has_room(@x + @facing * 2.0, @y) }
 pub fn Person.is_at_shaft(self) -> Bool { tower.is_over_shaft(@x + @facing * 3.0, @y) }

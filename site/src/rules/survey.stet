@@ -3,15 +3,16 @@
 import ./drop { Drop }
 import ./tower { Floor }
 
-pub type Survey { by_floor: List<List<Int>> }
+pub type Survey { by_floor: List<List<Int>>, carried: List<Int> }
 
 pub fn Survey.new(drops: [Drop]) -> Survey {
-  var by_floor = List.filled(tower.floor_count, List<Int>())
+  var by_floor = List.filled(tower.floor_count, List<Int>()), carried = List<Int>()
   for index, drop in drops {
     if can_be_mopped(drop) { by_floor[tower.floor_at(drop.y)].push(index) }
+    if drop.form is :on_shoes | :on_clothes { carried.push(index) }
   }
 
-  Survey { by_floor }
+  Survey { by_floor, carried }
 }
 
 fn can_be_mopped(drop: Drop) -> Bool {
@@ -20,3 +21,7 @@ fn can_be_mopped(drop: Drop) -> Bool {
 
 // The indexes of the drops on this floor that a mop could get at.
 pub fn Survey.on(self, floor: Floor) -> [Int] { @by_floor[floor] }
+
+pub fn Survey.carried_by(self, wearer: Int, drops: [Drop]) -> List<Int> {
+  @carried.filter(index => drops[index].wearer == wearer)
+}

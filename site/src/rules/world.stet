@@ -1,4 +1,5 @@
 // The whole sandbox, and what happens in it at each tick.
+import ./tracks
 import ./drop { Drop }
 import ./drying
 import ./crew
@@ -29,19 +30,20 @@ pub fn World.advance(edit self) {
   @darkness.stir((edit drops) => {
     crew.advance(edit @people, edit drops, edit @dice)
     flow.jostle(edit drops)
-    for edit drop in drops { advance_drop(edit drop, @windows, edit @dice) }
+    for edit drop in drops { advance_drop(edit drop, @windows, @people, edit @dice) }
   })
 
   @darkness.spill(@windows)
 }
 
-fn advance_drop(edit drop: Drop, windows: Windows, edit dice: Dice) {
+fn advance_drop(edit drop: Drop, windows: Windows, people: [Person], edit dice: Dice) {
   drop.age += 1
   match drop.form {
     :wet => {
       flow.run(edit drop, windows)
       drying.advance(edit drop, edit dice)
     }
+    :on_shoes => tracks.follow(edit drop, people[drop.wearer])
     else => drop.stop()
   }
 }
