@@ -1,5 +1,6 @@
 // Puts the whole picture together, from back to front.
 import browser
+import ./lift_car
 import ./figure
 import ../rules/sky { Sky }
 import ./night
@@ -56,6 +57,7 @@ pub fn Scene.paint(edit self, world: World) {
   ink.paint_stains(@pen, world.darkness.drops)
   ink.paint_pools(@pen, world.darkness, @view)
   @lay(@front)
+  lift_car.paint(@pen, world.lift)
   shutters.paint(@pen, world.windows)
   for person in world.people { figure.paint(@pen, person) }
   ink.paint_carried(@pen, world.darkness.drops)

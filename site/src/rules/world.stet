@@ -1,4 +1,5 @@
 // The whole sandbox, and what happens in it at each tick.
+import ./lift { Lift }
 import ./tracks
 import ./drop { Drop }
 import ./drying
@@ -16,6 +17,7 @@ pub data World {
   dice: Dice,
   people: List<Person> = [],
   windows: Windows = Windows(),
+  lift: Lift = Lift(4),
 }
 
 pub fn World.new(seed: Int) -> World {
@@ -29,17 +31,21 @@ pub fn World.advance(edit self) {
 
   @darkness.stir((edit drops) => {
     crew.advance(edit @people, edit drops, edit @dice)
+    for edit person in @people { @lift.bounce(edit person) }
     flow.jostle(edit drops)
-    for edit drop in drops { advance_drop(edit drop, @windows, @people, edit @dice) }
+    for edit drop in drops {
+      advance_drop(edit drop, @windows, @lift, @people, edit @dice)
+    }
   })
 
   @darkness.spill(@windows)
 }
 
-fn advance_drop(edit drop: Drop, windows: Windows, people: [Person], edit dice: Dice) {
+fn advance_drop(edit drop: Drop, windows: Windows, lift: Lift, people: [Person], edit dice: Dice) {
   drop.age += 1
   match drop.form {
     :wet => {
+      lift.deflect(edit drop)
       flow.run(edit drop, windows)
       drying.advance(edit drop, edit dice)
     }
