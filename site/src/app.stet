@@ -1,3 +1,4 @@
+import ./tray { Tray }
 import ./sandbox
 import ./stage { Stage }
 
@@ -8,5 +9,6 @@ view Page() {
       <button on.click={sandbox.set_all_windows(true)}>"Open all"</button>
     </header>
     <Stage/>
+    <Tray/>
   </main>
 }

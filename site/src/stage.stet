@@ -1,5 +1,6 @@
 // The canvas, and the loop that keeps it moving.
 import browser
+import ./rules/windows
 import ./paint/camera
 import ./rules/world { ticks_per_second }
 import ./paint/scene { Scene }
@@ -13,16 +14,49 @@ const tick_ms: F64 = 1000.0 / F64(ticks_per_second)
 // A hidden tab gets no frames, and a slow device can't catch up, so a long gap counts as this.
 const longest_frame_ms = 70.0
 
+// The pointer that pressed last. An earlier finger that's still down has no more effect.
+var pressing: Int? = none
+var is_over_window = false
+
 pub view Stage() {
   <canvas
     role="img"
     aria-label="A tower full of ink"
+    class="with-{sandbox.tool.name}"
+    class.over-window={@is_over_window}
     on.mount={await animate(element)}
-    on.pointerdown={
-      (x, y) = place_of(event)
-      sandbox.press(x, y)
-    }
+    on.pointerdown={press(event)}
+    on.pointermove={follow(event)}
+    on.pointerup={let_go(event)}
+    on.pointercancel={let_go(event)}
   ></canvas>
+}
+
+fn press(event: PointerEvent) {
+  if event.button != 0 { return }
+  @pressing = event.id
+  (x, y) = place_of(event)
+  sandbox.press(x, y)
+}
+
+fn follow(event: PointerEvent) {
+  (x, y) = place_of(event)
+  @is_over_window = windows.pressed_at(x, y) is not none
+  if @pressing == event.id { sandbox.move_hand(x, y) }
+}
+
+fn let_go(event: PointerEvent) {
+  if @pressing != event.id { return }
+  @pressing = none
+  sandbox.release()
+}
+
+// A button that's let go in another window is never reported.
+task let_go_on_leaving {
+  loop {
+    await Window.wait_for(["blur"])
+    sandbox.release()
+  }
 }
 
 fn place_of(event: PointerEvent) -> (F64, F64) {

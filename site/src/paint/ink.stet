@@ -10,28 +10,61 @@ import ./brush { Pen, at }
 // For this many ticks, a wisp is still part of the gush from its window.
 const gush_ticks = 30
 
+// All the liquid is painted as a pale wash, and then darker wherever there's enough pigment.
 pub fn paint_pools(pen: Pen, darkness: Darkness, view: Area) {
-  var pools = Blots()
+  var pools = Blots(), pigment = Blots()
   for drop in darkness.drops {
-    if drop.form.is_liquid { add_drop(edit pools, drop, 1.0) }
+    if drop.form is not :wet | :tacky | :glued { continue }
+    add_drop(edit pools, drop, 1.0)
+    add_drop(edit pigment, drop, (1.0 - drop.thinness) * (1.0 - drop.thinness))
   }
 
   for index, wisp in darkness.sky.wisps {
     if wisp.age >= gush_ticks { continue }
     place = night.wisp_place(wisp, F64(wisp.age), darkness.sky.settled + index, view)
-    pools.add(place.x, place.y, 13.0 - 8.0 * F64(wisp.age) / F64(gush_ticks), 1.0)
+    pigment.add(place.x, place.y, 14.0 - 8.0 * F64(wisp.age) / F64(gush_ticks), 1.0)
+  }
+
+  if darkness.drops.any(drop => drop.thinness > 0.25) {
+    pen.fill_style = "rgb(58 74 104 / 0.62)"
+    pen.fill(pools.deeper_than(0.5))
+    pen.fill_style = "rgb(24 30 50 / 0.55)"
+    pen.fill(pigment.deeper_than(0.24))
   }
 
   pen.fill_style = brush.ink
-  pen.fill(pools.deeper_than(0.5))
+  pen.fill(pigment.deeper_than(0.5))
+  paint_gleams(pen, darkness.drops)
 }
 
 // A drop in a pool is wide enough to leave no gaps. One on its own is small, and has a tail.
 fn add_drop(edit blots: Blots, drop: Drop, depth: F64) {
-  blots.add(drop.x, drop.y, min(6.0 + 2.0 * drop.quirk + 5.5 * drop.crowding, 11.5), depth)
+  blots.add(
+    drop.x,
+    drop.y,
+    min(6.0 + 2.0 * drop.quirk + 5.5 * drop.crowding, 11.5) + 2.0 * drop.thinness,
+    depth,
+  )
   if drop.crowding < 0.6 {
     blots.add(drop.x - drop.vx * 1.8, drop.y - drop.vy * 1.8, 6.0, depth * 0.7)
   }
+}
+
+// A few drops catch the light. That makes the ink look wet, and shows its currents.
+fn paint_gleams(pen: Pen, drops: [Drop]) {
+  pen.begin_path()
+  for drop in drops {
+    if drop.form != :wet or drop.quirk < 0.9 or drop.crowding < 0.4 { continue }
+    pen.move_to(drop.x + 1.0, drop.y - 2.0)
+    pen.line_to(
+      drop.x - 1.0 - (drop.vx * 7.0).clamp(-8.0, 8.0),
+      drop.y - 2.0 - (drop.vy * 7.0).clamp(-8.0, 8.0),
+    )
+  }
+
+  pen.stroke_style = "rgb(170 185 220 / 0.3)"
+  pen.line_width = 1.0
+  pen.stroke()
 }
 
 // Dried ink is matte and a little brown.

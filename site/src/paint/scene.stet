@@ -1,5 +1,6 @@
 // Puts the whole picture together, from back to front.
 import browser
+import ./help
 import ./lift_car
 import ./figure
 import ../rules/sky { Sky }
@@ -61,6 +62,7 @@ pub fn Scene.paint(edit self, world: World) {
   shutters.paint(@pen, world.windows)
   for person in world.people { figure.paint(@pen, person) }
   ink.paint_carried(@pen, world.darkness.drops)
+  help.paint_splashes(@pen, world.splashes)
 }
 
 fn Scene.paint_sky(edit self, sky: Sky) {

@@ -16,6 +16,8 @@ const contact_push = 0.7
 // squash the lobby's, and the tower wouldn't stay brim full.
 const weightless_crowding = 1.16
 
+// Watery ink takes up more room, as if it were this much more crowded.
+const swelling = 0.3
 const evaporation = 0.0003
 
 // An open window draws liquid toward it from this far away.
@@ -46,10 +48,15 @@ fn interact(edit drops: [Drop], pair: Pair) {
   push = push_between(drops[pair.first], drops[pair.second], pair)
   drops[pair.first].push(-push * pair.x, -push * pair.y)
   drops[pair.second].push(push * pair.x, push * pair.y)
+
+  seepage = (drops[pair.first].thinness - drops[pair.second].thinness) * pair.closeness * 0.02
+  drops[pair.first].thinness -= seepage
+  drops[pair.second].thinness += seepage
 }
 
 fn push_between(first: Drop, second: Drop, pair: Pair) -> F64 {
-  excess = (first.crowding + second.crowding) / 2.0 - easy_crowding
+  excess = (first.crowding + second.crowding + swelling * (first.thinness + second.thinness)) / 2.0
+    - easy_crowding
   pressure =
     max(excess * stiffness, strongest_cling) + contact_push * max(pair.closeness - 0.5, 0.0)
   closing_speed = (first.vx - second.vx) * pair.x + (first.vy - second.vy) * pair.y
@@ -59,13 +66,14 @@ fn push_between(first: Drop, second: Drop, pair: Pair) -> F64 {
 pub fn run(edit drop: Drop, windows: Windows) {
   weight = (weightless_crowding - drop.crowding) / (weightless_crowding - easy_crowding)
   drop.vy += gravity * weight.clamp(0.0, 1.0)
-  drag = 0.03 * min(drop.crowding, 1.0)
+  thickness = max(1.0 - 1.2 * drop.thinness, 0.04)
+  drag = 0.03 * thickness * min(drop.crowding, 1.0)
   drop.push(-drop.vx * drag, -drop.vy * drag)
   match drop.tile_below() {
     :air => {}
     // The steps are worn, so nothing comes to rest on them.
     :step => drop.vx -= 0.16
-    :wall | :grille | :pane => drop.vx *= 0.96
+    :wall | :grille | :pane => drop.vx *= 1.0 - 0.06 * thickness
   }
 
   drop.thinness = max(drop.thinness - evaporation, 0.0)

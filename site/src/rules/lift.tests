@@ -15,3 +15,14 @@ test "so does a cleaner" {
   staging.run(edit world, 4)
   expect world.people[0].y == tower.floor_y(4)
 }
+
+test "the lift travels, and stays in its shaft" {
+  var world = deserted([]), visited = Set<Int>()
+  for _ in 0..120 {
+    staging.run(edit world, 1)
+    expect 80.0 <= world.lift.y <= 720.0
+    visited.add(tower.floor_at(world.lift.y))
+  }
+
+  expect visited.size >= 5
+}

@@ -1,4 +1,5 @@
 // Small worlds for the rules' tests.
+import ./hand { Tool }
 import ./person { Person, Role }
 import ./darkness { Darkness }
 import ./dice { Dice }
@@ -38,6 +39,12 @@ pub fn staffed(take drops: List<Drop>, role: Role, floor: tower.Floor, x: F64) -
 
 pub fn run(edit world: World, seconds: Int) {
   for _ in 0..seconds * 60 { world.advance() }
+}
+
+pub fn hold(edit world: World, tool: Tool, x: F64, y: F64, seconds: Int) {
+  world.press(tool, x, y)
+  run(edit world, seconds)
+  world.release()
 }
 
 pub fn count(world: World, form: Form) -> Int {

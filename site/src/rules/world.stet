@@ -1,4 +1,6 @@
 // The whole sandbox, and what happens in it at each tick.
+import ./hand { Hand, Tool }
+import ./supplies { Splash }
 import ./lift { Lift }
 import ./tracks
 import ./drop { Drop }
@@ -17,6 +19,8 @@ pub data World {
   dice: Dice,
   people: List<Person> = [],
   windows: Windows = Windows(),
+  splashes: List<Splash> = [],
+  hand: Hand? = none,
   lift: Lift = Lift(4),
 }
 
@@ -25,11 +29,35 @@ pub fn World.new(seed: Int) -> World {
   World { darkness: Darkness.brim_full(edit dice), people: crew.hire(edit dice), dice }
 }
 
+// A press on a window opens or shuts it, whatever the tool.
+pub fn World.press(edit self, tool: Tool, x: F64, y: F64) {
+  @release()
+  if windows.pressed_at(x, y) is some(window) { return @windows.toggle(window) }
+  @hand = Hand { tool, x, y }
+
+  // A tap can be over before the next tick.
+  @use_tool()
+}
+
+pub fn World.move_hand(edit self, x: F64, y: F64) {
+  if edit @hand is some(held) { (held.x, held.y) = (x, y) }
+}
+
+pub fn World.release(edit self) { @hand = none }
+
+fn World.use_tool(edit self) {
+  Hand { tool, x, y, .. } = @hand else return
+  if tool.pours is some(supply) { @splashes.push(Splash(supply, x, y, edit @dice)) }
+}
+
 pub fn World.advance(edit self) {
   // Darkness gets out only by an open window.
   claim if not old @windows.is_open.has(true) { @darkness.drops.size == old @darkness.drops.size }
 
+  @use_tool()
+  @lift.advance(edit @dice)
   @darkness.stir((edit drops) => {
+    supplies.advance(edit @splashes, edit drops)
     crew.advance(edit @people, edit drops, edit @dice)
     for edit person in @people { @lift.bounce(edit person) }
     flow.jostle(edit drops)

@@ -1,0 +1,8 @@
+// What the player is doing, from a press until it's let go.
+import ./supplies { Supply }
+
+pub table Tool | pours: Supply? {
+  water        | :water
+}
+
+pub data Hand { tool: Tool, x: F64, y: F64 }

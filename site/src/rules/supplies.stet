@@ -1,0 +1,67 @@
+// The help that the player pours in. A supply has no darkness of its own. It changes the first ink
+// that it can, and is used up.
+import ./dice { Dice }
+import ./drop { Drop, Form }
+import ./flow
+import ./tower
+
+pub type Supply = water
+
+pub const splash_ticks = 150
+
+// A splash is set off by ink this near, and then changes all that's within its spread.
+const touching = 8.0
+const spread = 13.0
+
+pub data Splash { supply: Supply, x: F64, y: F64, vx: F64, vy: F64, age: Int = 0 }
+
+pub fn Splash.new(supply: Supply, x: F64, y: F64, edit dice: Dice) -> Splash {
+  Splash { supply, x: x + dice.wobble(3.0), y, vx: dice.wobble(0.6), vy: dice.between(0.4, 1.6) }
+}
+
+// What each supply turns each form of ink into.
+table reaction(supply: Supply, form: Form) -> Form? { :water | _ => :wet }
+
+fn would_change(supply: Supply, drop: Drop) -> Bool {
+  form = reaction(supply, drop.form) else return false
+  form != drop.form or drop.thinness < 0.7
+}
+
+pub fn advance(edit splashes: List<Splash>, edit drops: [Drop]) {
+  for edit splash in splashes {
+    splash.fall()
+    if drops.any(
+      drop => drop.is_within(touching, splash.x, splash.y) and would_change(splash.supply, drop)
+    ) {
+      splash.soak_into(edit drops)
+    }
+  }
+
+  splashes.retain(splash => splash.age < splash_ticks and splash.y < tower.height)
+}
+
+fn Splash.soak_into(edit self, edit drops: [Drop]) {
+  @age = splash_ticks
+  for index in 0..drops.size {
+    if not drops[index].is_within(spread, @x, @y) { continue }
+    edit drop = drops[index]
+    drop.become(reaction(@supply, drop.form) else continue)
+    drop.thinness = if @supply == :water { 1.0 } else { 0.0 }
+    drop.push(@vx * 0.4, @vy * 0.4)
+  }
+}
+
+// Only a splash that's in the air indoors is stopped by anything. One that's poured on the roof or
+// into a slab leaks through, so the player needn't aim well.
+fn Splash.fall(edit self) {
+  @age += 1
+  @vy = min(@vy + flow.gravity, 4.0)
+  is_indoors = tower.tile_at(@x, @y) == :air
+  if is_indoors and tower.tile_at(@x + @vx, @y) != :air { @vx *= -0.5 } else { @x += @vx }
+  if is_indoors and tower.tile_at(@x, @y + @vy) != :air {
+    @vx += (@vy * 0.25).copysign(@vx)
+    @vy *= -0.3
+  } else {
+    @y += @vy
+  }
+}

@@ -1,0 +1,30 @@
+import ./staging { count, deserted, hold, puddle }
+import ./world { World }
+
+fn front_of(world: World) -> F64 { world.darkness.drops.map(drop => drop.x).max() else 0.0 }
+
+test "watered ink runs further than neat ink does in the same time" {
+  var neat = deserted(puddle(0, 12.0, 5, 6))
+
+  // The heap slumps first, since its front would outrun the water otherwise.
+  staging.run(edit neat, 1)
+  start = front_of(neat)
+  var watered = copy neat
+  staging.run(edit neat, 2)
+  hold(edit watered, :water, 90.0, 690.0, 2)
+  expect front_of(watered) - start > (front_of(neat) - start) * 2.0
+  expect watered.darkness.drops.size == 30
+}
+
+test "water wets ink of any form" {
+  var world = deserted(puddle(0, 250.0, 1, 1, form: each(Form.dried, Form.glued)))
+  hold(edit world, :water, 250.0, 680.0, 1)
+  expect count(world, :wet) == 1
+}
+
+test "a supply that finds no ink is soon gone, wherever it was poured" {
+  var world = deserted([])
+  hold(edit world, :water, each(-300.0, 4.0, 250.0), each(-100.0, 400.0, 740.0), 1)
+  staging.run(edit world, 3)
+  expect world.splashes.is_empty()
+}

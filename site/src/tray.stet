@@ -1,0 +1,34 @@
+// The supply cupboard, from which the player picks what to use.
+import icons { Icon }
+import ./rules/hand { Tool }
+import ./sandbox
+
+pub table label(tool: Tool) -> Str { :water => "Water" }
+
+table advice(tool: Tool) -> Str {
+  :water => "Hold to pour. Thins the dark, speeds it up, and washes off stains and wax."
+}
+
+view ToolIcon(tool: Tool) {
+  match tool {
+    :water => <Icon name={icons.droplets}/>
+  }
+}
+
+pub view Tray() {
+  <section class="slip tray" aria-label="Supplies">
+    <div class="tools">
+      for tool in Tool.all {
+        <button
+          class="plain tool-{tool.name}"
+          aria-pressed={tool == sandbox.tool}
+          on.click={sandbox.choose(tool)}
+        >
+          <span class="daub"><ToolIcon tool={tool}/></span>
+          {label(tool)}
+        </button>
+      }
+    </div>
+    <p class="advice">{advice(sandbox.tool)}</p>
+  </section>
+}
