@@ -67,3 +67,4 @@ h1 em { display: block; font-size: 2.7rem; font-weight: 700; letter-spacing: -0.
 .advice { min-height: 5.2em; margin: 0.6rem 0.3rem 0; font-size: 0.95rem; font-style: italic; line-height: 1.3 }
 
 .tool-water { --daub: #a6cfee }
+.tool-soap { --daub: #f5c0d0 }

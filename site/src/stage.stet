@@ -2,7 +2,7 @@
 import browser
 import ./rules/windows
 import ./paint/camera
-import ./rules/world { ticks_per_second }
+import ./rules/drop { ticks_per_second }
 import ./paint/scene { Scene }
 import ./sandbox
 

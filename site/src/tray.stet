@@ -3,15 +3,20 @@ import icons { Icon }
 import ./rules/hand { Tool }
 import ./sandbox
 
-pub table label(tool: Tool) -> Str { :water => "Water" }
+pub table label(tool: Tool) -> Str {
+  :water => "Water"
+  :soap  => "Soap"
+}
 
 table advice(tool: Tool) -> Str {
   :water => "Hold to pour. Thins the dark, speeds it up, and washes off stains and wax."
+  :soap  => "Hold to pour. Raises the dark into foam, which climbs the vents and bursts."
 }
 
 view ToolIcon(tool: Tool) {
   match tool {
     :water => <Icon name={icons.droplets}/>
+    :soap => <Icon name={icons.bubbles}/>
   }
 }
 

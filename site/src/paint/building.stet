@@ -46,6 +46,8 @@ fn paint_shafts(pen: Pen) {
 fn paint_vent(pen: Pen, room: tower.Room) {
   if room.floor == tower.top_floor { return }
   duct = area(room.wing.vent_x - tile_size, room.area.top, 2.0 * tile_size, 13.0)
+  pen.fill_style = brush.ink_wash(0.05)
+  brush.cover(pen, Area { ..duct, bottom: room.area.bottom })
   pen.fill_style = brush.ink_wash(0.5)
   brush.outline(pen, duct, 1.0)
   for y in [duct.top + 5.0, duct.top + 9.0] {

@@ -3,7 +3,10 @@ import browser
 import ../rules/supplies { Splash, Supply }
 import ./brush { Pen, at }
 
-table color_of(supply: Supply) -> Str { :water => brush.blue }
+table color_of(supply: Supply) -> Str {
+  :water => brush.blue
+  :soap  => brush.pink
+}
 
 pub fn paint_splashes(pen: Pen, splashes: [Splash]) {
   for splash in splashes {

@@ -1,5 +1,6 @@
 // Puts the whole picture together, from back to front.
 import browser
+import ./fumes
 import ./help
 import ./lift_car
 import ./figure
@@ -57,6 +58,7 @@ pub fn Scene.paint(edit self, world: World) {
   lighting.paint_rooms(@pen, light.by_room(world.darkness))
   ink.paint_stains(@pen, world.darkness.drops)
   ink.paint_pools(@pen, world.darkness, @view)
+  fumes.paint(@pen, world.darkness.drops)
   @lay(@front)
   lift_car.paint(@pen, world.lift)
   shutters.paint(@pen, world.windows)

@@ -16,6 +16,8 @@ pub table Form | is_liquid: Bool | is_airborne: Bool {
   on_clothes   | false           | false
 }
 
+pub const ticks_per_second = 60
+
 // How near a drop's middle comes to a surface.
 pub const radius = 3.0
 
@@ -52,6 +54,9 @@ pub fn Drop.become(edit self, form: Form) {
   @form = form
   @age = 0
 }
+
+// How long it has had this form.
+pub fn Drop.seconds(self) -> F64 { F64(@age) / F64(ticks_per_second) }
 
 pub fn Drop.stop(edit self) {
   @vx = 0.0

@@ -3,6 +3,7 @@ import ./supplies { Supply }
 
 pub table Tool | pours: Supply? {
   water        | :water
+  soap         | :soap
 }
 
 pub data Hand { tool: Tool, x: F64, y: F64 }

@@ -54,6 +54,9 @@ fn pair_of(drops: [Drop], first: Int, second: Int) -> Pair? {
   squared = dx * dx + dy * dy
   if squared >= reach * reach { return none }
 
+  // Bubbles crowd each other, but slip up through liquid.
+  if (drops[first].form == :foam) != (drops[second].form == :foam) { return none }
+
   // Drops in the very same place have no direction between them, and need one to part by.
   if squared < 0.0001 {
     return Pair { first, second, closeness: 1.0, x: 0.8, y: 0.6 }

@@ -5,7 +5,7 @@ import ./drop { Drop, Form }
 import ./flow
 import ./tower
 
-pub type Supply = water
+pub type Supply = water | soap
 
 pub const splash_ticks = 150
 
@@ -20,7 +20,11 @@ pub fn Splash.new(supply: Supply, x: F64, y: F64, edit dice: Dice) -> Splash {
 }
 
 // What each supply turns each form of ink into.
-table reaction(supply: Supply, form: Form) -> Form? { :water | _ => :wet }
+table reaction(supply: Supply, form: Form) -> Form? {
+  :water | _              => :wet
+  :soap  | :wet or :dried => :foam
+  _      | _              => none
+}
 
 fn would_change(supply: Supply, drop: Drop) -> Bool {
   form = reaction(supply, drop.form) else return false

@@ -1,4 +1,5 @@
 // The whole sandbox, and what happens in it at each tick.
+import ./draft
 import ./hand { Hand, Tool }
 import ./supplies { Splash }
 import ./lift { Lift }
@@ -11,8 +12,6 @@ import ./flow
 import ./darkness { Darkness }
 import ./dice { Dice }
 import ./windows { Windows }
-
-pub const ticks_per_second = 60
 
 pub data World {
   darkness: Darkness,
@@ -77,6 +76,7 @@ fn advance_drop(edit drop: Drop, windows: Windows, lift: Lift, people: [Person],
       flow.run(edit drop, windows)
       drying.advance(edit drop, edit dice)
     }
+    :foam => draft.float_foam(edit drop, windows, edit dice)
     :on_shoes => tracks.follow(edit drop, people[drop.wearer])
     else => drop.stop()
   }
