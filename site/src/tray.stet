@@ -6,17 +6,20 @@ import ./sandbox
 pub table label(tool: Tool) -> Str {
   :water => "Water"
   :soap  => "Soap"
+  :wax   => "Floor wax"
 }
 
 table advice(tool: Tool) -> Str {
   :water => "Hold to pour. Thins the dark, speeds it up, and washes off stains and wax."
   :soap  => "Hold to pour. Raises the dark into foam, which climbs the vents and bursts."
+  :wax   => "Hold to pour. Glues the dark to everything. Try the man in the bowler hat."
 }
 
 view ToolIcon(tool: Tool) {
   match tool {
     :water => <Icon name={icons.droplets}/>
     :soap => <Icon name={icons.bubbles}/>
+    :wax => <Icon name={icons.paint_bucket}/>
   }
 }
 

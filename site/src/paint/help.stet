@@ -6,6 +6,7 @@ import ./brush { Pen, at }
 table color_of(supply: Supply) -> Str {
   :water => brush.blue
   :soap  => brush.pink
+  :wax   => brush.amber
 }
 
 pub fn paint_splashes(pen: Pen, splashes: [Splash]) {

@@ -35,6 +35,9 @@ pub fn paint_pools(pen: Pen, darkness: Darkness, view: Area) {
   pen.fill_style = brush.ink
   pen.fill(pigment.deeper_than(0.5))
   paint_gleams(pen, darkness.drops)
+  for drop in darkness.drops {
+    if drop.form is :tacky | :glued { paint_polish(pen, drop) }
+  }
 }
 
 // A drop in a pool is wide enough to leave no gaps. One on its own is small, and has a tail.
@@ -99,9 +102,30 @@ fn paint_splotch(pen: Pen, drop: Drop) {
 // This goes over the people who are wearing it.
 pub fn paint_carried(pen: Pen, drops: [Drop]) {
   for drop in drops {
-    if drop.form == :on_shoes {
-      pen.fill_style = brush.ink
-      brush.dot(pen, drop.x + 8.0 * drop.quirk - 4.0, drop.y + 1.0, 2.6)
+    match drop.form {
+      :on_shoes => {
+        pen.fill_style = brush.ink
+        brush.dot(pen, drop.x + 8.0 * drop.quirk - 4.0, drop.y + 1.0, 2.6)
+      }
+      :on_clothes => {
+        pen.fill_style = brush.ink
+        brush.dot(pen, drop.x, drop.y, 4.4)
+        paint_polish(pen, drop)
+      }
+      else => {}
     }
   }
+}
+
+// The amber shine on waxed ink.
+fn paint_polish(pen: Pen, drop: Drop) {
+  middle = at(drop.x, drop.y)
+  pen.fill_style = brush.amber
+  brush.leaf(
+    pen,
+    middle + at(-4.0, 1.0),
+    middle + at(-4.0, -5.0),
+    middle + at(2.5, -3.5),
+    1.6 + drop.quirk,
+  )
 }

@@ -35,6 +35,7 @@ pub fn of(person: Person) -> Pose {
       wielding(stain, 5.0 + stain.y / 8.0)
     }
     :heaving => heaving(ticks)
+    :stuck => straining(ticks)
     :leaping => Pose { ..flailing(0.0), feet: [at(-13.0, -8.0), at(14.0, -12.0)] }
     :skidding => Pose { ..flailing(ticks), feet: striding(ticks * 3.5), turn: -0.75 * progress }
     :tumbling => Pose { ..flailing(ticks), turn: -0.75 - ticks * 0.2 }
@@ -76,6 +77,16 @@ fn cheering(jumps: F64) -> Pose {
     hands: [at(-11.0, -30.0 - 9.0 * height), at(11.0, -28.0 - 7.0 * height)],
     mop_head: at(14.0 + 6.0 * height, -50.0),
     sink: -13.0 * height,
+  }
+}
+
+// The feet stay put, however hard the rest pulls.
+fn straining(ticks: F64) -> Pose {
+  tug = (ticks * 0.12).sin().abs()
+  Pose {
+    ..flailing(ticks * 0.6),
+    neck: at(2.0 + 7.0 * tug, -28.0),
+    feet: [at(-7.0, 0.0), at(-1.0, 0.0)],
   }
 }
 

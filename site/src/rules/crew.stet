@@ -1,12 +1,13 @@
 // What the cleaners and their supervisor decide to do.
-import ./tracks
-import ./rota
 import ./dice { Dice }
 import ./drop { Drop }
 import ./mop
 import ./person { Person }
+import ./rota
 import ./survey { Survey }
 import ./tower
+import ./tracks
+import ./wax
 
 const mopping_speed = 0.45
 const hurrying_speed = 0.9
@@ -38,7 +39,9 @@ pub fn advance(edit crew: [Person], edit drops: [Drop], edit dice: Dice) {
     person.carry_on()
     if person.activity == :walking { choose_course(edit person, drops, survey) }
     nearby = survey.on(person.floor()).filter(index => (drops[index].x - person.x).abs() < 30.0)
-    tracks.tread(person, number, edit drops, nearby, survey.carried_by(number, drops))
+    carried = survey.carried_by(number, drops)
+    tracks.tread(person, number, edit drops, nearby, carried)
+    wax.stick_to(edit person, number, edit drops, nearby, carried)
     match person.activity {
       :walking => press_on(edit person, edit drops, nearby, edit dice)
       :scrubbing => mop.scrub(person, edit drops, nearby)

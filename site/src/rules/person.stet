@@ -8,15 +8,17 @@ pub type Role = cleaner | supervisor
 const ticks_per_flight = 80
 
 // `lasts` is in ticks. Without it, an activity goes on until something ends it, such as the floor.
-pub table Activity | lasts: Int?      | is_on_feet: Bool {
+// Someone who `can_trip` is standing on a floor, and isn't in trouble already.
+pub table Activity | lasts: Int?      | can_trip: Bool {
   walking          | none             | true
   heaving          | 44               | true
   scrubbing        | 80               | true
   admiring         | 130              | true
   cheering         | 48               | true
-  on_stairs        | ticks_per_flight | true
+  on_stairs        | ticks_per_flight | false
   leaping          | none             | false
-  skidding         | 40               | true
+  stuck            | 220              | false
+  skidding         | 40               | false
   tumbling         | none             | false
   sprawled         | 70               | false
   rising           | 30               | false
@@ -114,6 +116,7 @@ pub fn Person.carry_on(edit self) {
 fn Person.finish(edit self) {
   match @activity {
     :skidding => @launch(:tumbling, @vx * 0.6, -2.8)
+    :stuck => @launch(:tumbling, @facing * 1.4, -2.6)
     :sprawled => @begin(:rising)
     :heaving => {
       @turn_round()

@@ -3,9 +3,10 @@
 import ./dice { Dice }
 import ./drop { Drop, Form }
 import ./flow
+import ./person { Person }
 import ./tower
 
-pub type Supply = water | soap
+pub type Supply = water | soap | wax
 
 pub const splash_ticks = 150
 
@@ -21,9 +22,11 @@ pub fn Splash.new(supply: Supply, x: F64, y: F64, edit dice: Dice) -> Splash {
 
 // What each supply turns each form of ink into.
 table reaction(supply: Supply, form: Form) -> Form? {
-  :water | _              => :wet
-  :soap  | :wet or :dried => :foam
-  _      | _              => none
+  :water | _                      => :wet
+  :soap  | :wet or :dried         => :foam
+  :wax   | :wet or :foam or :soot => :tacky
+  :wax   | :dried                 => :glued
+  _      | _                      => none
 }
 
 fn would_change(supply: Supply, drop: Drop) -> Bool {
@@ -42,6 +45,12 @@ pub fn advance(edit splashes: List<Splash>, edit drops: [Drop]) {
   }
 
   splashes.retain(splash => splash.age < splash_ticks and splash.y < tower.height)
+}
+
+// A supply that reaches the floor gets under people's feet.
+pub fn Splash.trip(self, edit person: Person) {
+  if not person.activity.can_trip or (person.x - @x).abs() + (person.y - @y).abs() > 6.0 { return }
+  if @supply == :wax { person.begin(:stuck) } else { person.skid(1.7) }
 }
 
 fn Splash.soak_into(edit self, edit drops: [Drop]) {

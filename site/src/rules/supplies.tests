@@ -28,3 +28,9 @@ test "a supply that finds no ink is soon gone, wherever it was poured" {
   staging.run(edit world, 3)
   expect world.splashes.is_empty()
 }
+
+test "soap on a bare floor sends a cleaner flying" {
+  var world = staging.staffed([], :cleaner, 0, 250.0)
+  hold(edit world, :soap, 250.0, 710.0, 1)
+  expect world.people[0].activity == :tumbling
+}

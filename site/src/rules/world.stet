@@ -1,16 +1,17 @@
 // The whole sandbox, and what happens in it at each tick.
-import ./draft
-import ./hand { Hand, Tool }
-import ./supplies { Splash }
-import ./lift { Lift }
-import ./tracks
-import ./drop { Drop }
-import ./drying
 import ./crew
-import ./person { Person }
-import ./flow
 import ./darkness { Darkness }
 import ./dice { Dice }
+import ./draft
+import ./drop { Drop }
+import ./drying
+import ./flow
+import ./hand { Hand, Tool }
+import ./lift { Lift }
+import ./person { Person }
+import ./supplies { Splash }
+import ./tracks
+import ./wax
 import ./windows { Windows }
 
 pub data World {
@@ -55,10 +56,14 @@ pub fn World.advance(edit self) {
 
   @use_tool()
   @lift.advance(edit @dice)
+  for edit person in @people {
+    @lift.bounce(edit person)
+    for splash in @splashes { splash.trip(edit person) }
+  }
+
   @darkness.stir((edit drops) => {
     supplies.advance(edit @splashes, edit drops)
     crew.advance(edit @people, edit drops, edit @dice)
-    for edit person in @people { @lift.bounce(edit person) }
     flow.jostle(edit drops)
     for edit drop in drops {
       advance_drop(edit drop, @windows, @lift, @people, edit @dice)
@@ -76,6 +81,12 @@ fn advance_drop(edit drop: Drop, windows: Windows, lift: Lift, people: [Person],
       flow.run(edit drop, windows)
       drying.advance(edit drop, edit dice)
     }
+    :tacky => {
+      flow.run(edit drop, windows)
+      wax.thicken(edit drop)
+    }
+    :glued => wax.wear_off(edit drop)
+    :on_clothes => wax.cling(edit drop, people[drop.wearer])
     :foam => draft.float_foam(edit drop, windows, edit dice)
     :on_shoes => tracks.follow(edit drop, people[drop.wearer])
     else => drop.stop()
