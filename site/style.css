@@ -69,3 +69,4 @@ h1 em { display: block; font-size: 2.7rem; font-weight: 700; letter-spacing: -0.
 .tool-water { --daub: #a6cfee }
 .tool-soap { --daub: #f5c0d0 }
 .tool-wax { --daub: #f3cd74 }
+.tool-lamp { --daub: #f3a58c }

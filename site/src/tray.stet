@@ -7,12 +7,14 @@ pub table label(tool: Tool) -> Str {
   :water => "Water"
   :soap  => "Soap"
   :wax   => "Floor wax"
+  :lamp  => "Desk lamp"
 }
 
 table advice(tool: Tool) -> Str {
   :water => "Hold to pour. Thins the dark, speeds it up, and washes off stains and wax."
   :soap  => "Hold to pour. Raises the dark into foam, which climbs the vents and bursts."
   :wax   => "Hold to pour. Glues the dark to everything. Try the man in the bowler hat."
+  :lamp  => "Drop one by dried dark, which smolders into soot. Deep ink puts it out."
 }
 
 view ToolIcon(tool: Tool) {
@@ -20,6 +22,7 @@ view ToolIcon(tool: Tool) {
     :water => <Icon name={icons.droplets}/>
     :soap => <Icon name={icons.bubbles}/>
     :wax => <Icon name={icons.paint_bucket}/>
+    :lamp => <Icon name={icons.lamp_desk}/>
   }
 }
 

@@ -64,6 +64,7 @@ pub fn Scene.paint(edit self, world: World) {
   shutters.paint(@pen, world.windows)
   for person in world.people { figure.paint(@pen, person) }
   ink.paint_carried(@pen, world.darkness.drops)
+  for prop in world.props { help.paint_prop(@pen, prop) }
   help.paint_splashes(@pen, world.splashes)
 }
 

@@ -31,3 +31,10 @@ pub fn float_foam(edit drop: Drop, windows: Windows, edit dice: Dice) {
   drift(edit drop, windows, 0.05, edit dice)
   if drop.seconds() > 8.0 + 16.0 * drop.quirk { drop.become(:wet) }
 }
+
+// Soot settles as a stain, but not in the lift shaft or a grille, where no mop could reach it.
+pub fn float_soot(edit drop: Drop, windows: Windows, edit dice: Dice) {
+  drift(edit drop, windows, 0.22, edit dice)
+  can_settle = tower.tile_at(drop.x, drop.y) == :air and not tower.is_in_shaft(drop.x)
+  if can_settle and drop.seconds() > 10.0 + 16.0 * drop.quirk { drop.become(:dried) }
+}

@@ -5,10 +5,12 @@ import ./dice { Dice }
 import ./draft
 import ./drop { Drop }
 import ./drying
+import ./fire
 import ./flow
 import ./hand { Hand, Tool }
 import ./lift { Lift }
 import ./person { Person }
+import ./props { Prop }
 import ./supplies { Splash }
 import ./tracks
 import ./wax
@@ -20,6 +22,7 @@ pub data World {
   people: List<Person> = [],
   windows: Windows = Windows(),
   splashes: List<Splash> = [],
+  props: List<Prop> = [],
   hand: Hand? = none,
   lift: Lift = Lift(4),
 }
@@ -34,6 +37,7 @@ pub fn World.press(edit self, tool: Tool, x: F64, y: F64) {
   @release()
   if windows.pressed_at(x, y) is some(window) { return @windows.toggle(window) }
   @hand = Hand { tool, x, y }
+  if tool.drops is some(kind) { props.add(edit @props, kind, x, y) }
 
   // A tap can be over before the next tick.
   @use_tool()
@@ -63,6 +67,8 @@ pub fn World.advance(edit self) {
 
   @darkness.stir((edit drops) => {
     supplies.advance(edit @splashes, edit drops)
+    props.advance(edit @props, edit drops, edit @dice)
+    fire.smolder(edit drops)
     crew.advance(edit @people, edit drops, edit @dice)
     flow.jostle(edit drops)
     for edit drop in drops {
@@ -88,7 +94,8 @@ fn advance_drop(edit drop: Drop, windows: Windows, lift: Lift, people: [Person],
     :glued => wax.wear_off(edit drop)
     :on_clothes => wax.cling(edit drop, people[drop.wearer])
     :foam => draft.float_foam(edit drop, windows, edit dice)
+    :soot => draft.float_soot(edit drop, windows, edit dice)
     :on_shoes => tracks.follow(edit drop, people[drop.wearer])
-    else => drop.stop()
+    :dried | :smoldering => drop.stop()
   }
 }

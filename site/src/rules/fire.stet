@@ -1,0 +1,43 @@
+// Dried ink smolders into soot, drop for drop.
+import ./dice { Dice }
+import ./drop { Drop }
+import ./tower
+
+const heat_reach = 52.0
+const spark_reach = 24.0
+const ticks_to_spread = 50
+pub const ticks_to_burn = 130
+
+// A hot bulb dries the wet ink that lies around it, and sets light to what's dry.
+pub fn heat(edit drops: [Drop], x: F64, y: F64, edit dice: Dice) {
+  for index in 0..drops.size {
+    if not is_exposed(drops[index], heat_reach, x, y) or not dice.chance(0.03) { continue }
+    edit drop = drops[index]
+    if can_burn(drop) { drop.become(:smoldering) }
+    if drop.form == :wet and not drop.is_buried and drop.tile_below() != :air {
+      drop.become(:dried)
+    }
+  }
+}
+
+pub fn smolder(edit drops: [Drop]) {
+  for index in 0..drops.size {
+    if drops[index].form != :smoldering { continue }
+    (x, y, age) = (drops[index].x, drops[index].y, drops[index].age)
+    if age == ticks_to_spread { throw_sparks(edit drops, x, y) }
+    if age >= ticks_to_burn { drops[index].become(:soot) }
+  }
+}
+
+fn throw_sparks(edit drops: [Drop], x: F64, y: F64) {
+  for edit drop in drops {
+    if can_burn(drop) and is_exposed(drop, spark_reach, x, y) { drop.become(:smoldering) }
+  }
+}
+
+fn can_burn(drop: Drop) -> Bool { drop.form is :dried | :glued }
+
+// Heat doesn't pass from one floor to another.
+fn is_exposed(drop: Drop, reach: F64, x: F64, y: F64) -> Bool {
+  drop.is_within(reach, x, y) and tower.floor_at(drop.y) == tower.floor_at(y)
+}

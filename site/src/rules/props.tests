@@ -1,0 +1,33 @@
+import ./staging { count, deserted, hold, ink_on, puddle }
+
+test "a lamp sets a whole crust smoldering into soot, which settles upstairs" {
+  var world = deserted(puddle(1, 212.0, 15, 1, form: :dried))
+  hold(edit world, :lamp, 214.0, 620.0, 1)
+  expect 0 < count(world, :smoldering) < 15
+
+  staging.run(edit world, 6)
+  expect count(world, :soot) == 15
+
+  staging.run(edit world, 30)
+  expect count(world, :dried) == 15 and ink_on(world, 0) + ink_on(world, 1) == 0
+}
+
+test "a lamp doesn't burn what's on the floor above" {
+  var world = deserted(puddle(2, 240.0, 5, 1, form: :dried))
+  hold(edit world, :lamp, 250.0, 590.0, 10)
+  expect count(world, :dried) == 5
+}
+
+test "a lamp that's dropped in deep ink goes out" {
+  var world = deserted(puddle(0, 212.0, 30, 8))
+  hold(edit world, :lamp, 300.0, 710.0, 1)
+  expect world.props.is_empty() and count(world, :smoldering) == 0
+}
+
+test "a long press drops one lamp, and many presses don't pile them up for ever" {
+  var world = deserted([])
+  hold(edit world, :lamp, -200.0, 0.0, 4)
+  expect world.props.map(prop => prop.y) == [720.0]
+  for _ in 0..100 { world.press(:lamp, 250.0, 700.0) }
+  expect world.props.size == 16
+}
