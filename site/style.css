@@ -18,6 +18,8 @@ body { background: var(--paper); color: var(--ink) }
 main { position: relative; height: 100dvh; overflow: hidden }
 
 canvas { display: block; width: 100%; height: 100%; touch-action: none; user-select: none; cursor: crosshair }
+canvas.with-glove { cursor: grab }
+canvas.with-glove:active { cursor: grabbing }
 canvas.over-window { cursor: pointer }
 
 /* A slip of paper that lies on the picture, and stays readable once the sky is black. */
@@ -70,3 +72,5 @@ h1 em { display: block; font-size: 2.7rem; font-weight: 700; letter-spacing: -0.
 .tool-soap { --daub: #f5c0d0 }
 .tool-wax { --daub: #f3cd74 }
 .tool-lamp { --daub: #f3a58c }
+.tool-glove { --daub: #b5dcc0 }
+.tool-peel { --daub: #f4e77e }

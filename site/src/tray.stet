@@ -8,6 +8,8 @@ pub table label(tool: Tool) -> Str {
   :soap  => "Soap"
   :wax   => "Floor wax"
   :lamp  => "Desk lamp"
+  :glove => "Glove"
+  :peel  => "Banana"
 }
 
 table advice(tool: Tool) -> Str {
@@ -15,6 +17,8 @@ table advice(tool: Tool) -> Str {
   :soap  => "Hold to pour. Raises the dark into foam, which climbs the vents and bursts."
   :wax   => "Hold to pour. Glues the dark to everything. Try the man in the bowler hat."
   :lamp  => "Drop one by dried dark, which smolders into soot. Deep ink puts it out."
+  :glove => "Drag a cleaner by the collar and let fly, or drag the dark to slosh it."
+  :peel  => "Drop a peel in someone’s way. It has no use as a cleaning product."
 }
 
 view ToolIcon(tool: Tool) {
@@ -23,6 +27,8 @@ view ToolIcon(tool: Tool) {
     :soap => <Icon name={icons.bubbles}/>
     :wax => <Icon name={icons.paint_bucket}/>
     :lamp => <Icon name={icons.lamp_desk}/>
+    :glove => <Icon name={icons.hand}/>
+    :peel => <Icon name={icons.banana}/>
   }
 }
 

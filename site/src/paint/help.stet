@@ -28,6 +28,7 @@ pub fn paint_prop(pen: Pen, prop: Prop) {
   pen.rotate(prop.vy * 0.25)
   match prop.kind {
     :lamp => paint_desk_lamp(pen, prop.is_working())
+    :peel => paint_peel(pen)
   }
 
   pen.restore()
@@ -46,4 +47,14 @@ fn paint_desk_lamp(pen: Pen, is_on: Bool) {
   lamp.dot(at(6.0, -16.0), 3.2, color: if is_on { "#ffe9a0" } else { brush.gray })
   lamp.stroke(at(-1.0, -13.0), at(12.0, -22.0), 6.5, bend: 8.0, color: "#2f7d5b")
   lamp.paint(pen)
+}
+
+fn paint_peel(pen: Pen) {
+  var peel = Sketch()
+  for spread in [-1.0, 0.3, 1.0] {
+    peel.stroke(at(0.0, -9.0), at(10.0 * spread, -1.0), 4.0, bend: -4.0 * spread, color: "#e2b816")
+  }
+
+  peel.bar(at(0.0, -8.0), at(1.0, -12.0), 2.0, color: brush.wood)
+  peel.paint(pen)
 }

@@ -36,6 +36,7 @@ pub fn of(person: Person) -> Pose {
     }
     :heaving => heaving(ticks)
     :stuck => straining(ticks)
+    :dangling => Pose { ..mopping(ticks), turn: 0.25 * (ticks * 0.09).sin() }
     :leaping => Pose { ..flailing(0.0), feet: [at(-13.0, -8.0), at(14.0, -12.0)] }
     :skidding => Pose { ..flailing(ticks), feet: striding(ticks * 3.5), turn: -0.75 * progress }
     :tumbling => Pose { ..flailing(ticks), turn: -0.75 - ticks * 0.2 }

@@ -17,6 +17,7 @@ pub table Activity | lasts: Int?      | can_trip: Bool {
   cheering         | 48               | true
   on_stairs        | ticks_per_flight | false
   leaping          | none             | false
+  dangling         | none             | false
   stuck            | 220              | false
   skidding         | 40               | false
   tumbling         | none             | false
@@ -99,6 +100,26 @@ pub fn Person.take_stairs(edit self, is_going_up: Bool) {
 }
 
 pub fn Person.skid(edit self, speed: F64) { @launch(:skidding, @facing * speed, 0.0) }
+
+// Hangs by the collar, as near to this point as the tower's walls allow.
+pub fn Person.dangle_from(edit self, x: F64, y: F64) { @put_indoors(x, y + headroom) }
+
+// Someone who's let go partway through a slab comes out on the nearer side of it.
+pub fn Person.toss(edit self, vx: F64, vy: F64) {
+  ceiling = tower.interior(@floor()).top
+  is_nearer_above = @y < ceiling + 12.0
+  @put_indoors(
+    @x,
+    if is_nearer_above { ceiling - tower.tile_size } else { max(@y, ceiling + headroom) },
+  )
+  @launch(:tumbling, vx, vy)
+}
+
+fn Person.put_indoors(edit self, x: F64, y: F64) {
+  @y = y.clamp(tower.tile_size + headroom, tower.floor_y(0))
+  inside = tower.interior(@floor())
+  @x = x.clamp(inside.left + elbow_room, inside.right - elbow_room)
+}
 
 // Does the part of a tick that the person has no say in.
 pub fn Person.carry_on(edit self) {

@@ -2,11 +2,13 @@
 import ./dice { Dice }
 import ./drop { Drop }
 import ./fire
+import ./person { Person }
 import ./tower
 
 // `lasts` is in ticks.
 pub table Kind | lasts: Int {
   lamp         | 600
+  peel         | 5400
 }
 
 // A prop spends its last ticks fading away, and does nothing during them.
@@ -50,5 +52,13 @@ fn Prop.shine(edit self, edit drops: [Drop], edit dice: Dice) {
     @ticks_left = fading_ticks
   } else {
     fire.heat(edit drops, @x, bulb_y, edit dice)
+  }
+}
+
+pub fn Prop.trip(edit self, edit person: Person) {
+  is_underfoot = @y == person.y and (person.x - @x).abs() < 7.0
+  if @kind == :peel and @is_working() and is_underfoot and person.activity.can_trip {
+    person.skid(2.4)
+    (@ticks_left, @vy) = (fading_ticks, -3.0)
   }
 }

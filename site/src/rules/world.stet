@@ -36,7 +36,9 @@ pub fn World.new(seed: Int) -> World {
 pub fn World.press(edit self, tool: Tool, x: F64, y: F64) {
   @release()
   if windows.pressed_at(x, y) is some(window) { return @windows.toggle(window) }
-  @hand = Hand { tool, x, y }
+  var pressed = Hand { tool, x, y }
+  if tool == :glove { pressed.grab(edit @people) }
+  @hand = pressed
   if tool.drops is some(kind) { props.add(edit @props, kind, x, y) }
 
   // A tap can be over before the next tick.
@@ -44,14 +46,19 @@ pub fn World.press(edit self, tool: Tool, x: F64, y: F64) {
 }
 
 pub fn World.move_hand(edit self, x: F64, y: F64) {
-  if edit @hand is some(held) { (held.x, held.y) = (x, y) }
+  if edit @hand is some(held) { held.move_to(x, y) }
 }
 
-pub fn World.release(edit self) { @hand = none }
+pub fn World.release(edit self) {
+  if @hand.take() is some(held) { held.let_go(edit @people) }
+}
 
 fn World.use_tool(edit self) {
-  Hand { tool, x, y, .. } = @hand else return
-  if tool.pours is some(supply) { @splashes.push(Splash(supply, x, y, edit @dice)) }
+  edit held = @hand else return
+  if held.tool.pours is some(supply) { @splashes.push(Splash(supply, held.x, held.y, edit @dice)) }
+  if held.tool == :glove {
+    @darkness.stir((edit drops) => held.use_glove(edit @people, edit drops))
+  }
 }
 
 pub fn World.advance(edit self) {
@@ -63,6 +70,7 @@ pub fn World.advance(edit self) {
   for edit person in @people {
     @lift.bounce(edit person)
     for splash in @splashes { splash.trip(edit person) }
+    for edit prop in @props { prop.trip(edit person) }
   }
 
   @darkness.stir((edit drops) => {

@@ -1,0 +1,58 @@
+import ./staging { deserted, hold, puddle, staffed }
+import ./tower
+
+test "the glove carries a cleaner to another floor, where they get up" {
+  var world = staffed([], :cleaner, 1, 250.0)
+  world.press(:glove, 250.0, 620.0)
+  world.move_hand(420.0, 180.0)
+  staging.run(edit world, 1)
+  expect world.people[0].activity == :dangling
+
+  world.release()
+  staging.run(edit world, 4)
+  cleaner = world.people[0]
+  expect cleaner.y == 240.0 and cleaner.x.is_near(420.0, 1.0) and cleaner.activity.can_trip
+}
+
+test "wherever someone is flung, they end up on their feet in the tower" (
+  x: i16,
+  y: i16,
+  ticks: u8,
+) {
+  var world = staffed([], :supervisor, 4, 250.0)
+  world.press(:glove, 250.0, 380.0)
+  world.move_hand(F64(x % 1000), F64(y % 1000))
+  for _ in 0..ticks % 30 { world.advance() }
+  world.release()
+  staging.run(edit world, 12)
+  supervisor = world.people[0]
+  inside = tower.interior(supervisor.floor())
+  expect supervisor.activity == :cheering and supervisor.y == inside.bottom
+  expect inside.left < supervisor.x < inside.right
+}
+
+test "a second press lets go of whoever the first picked up" {
+  var world = staffed([], :cleaner, 1, 250.0)
+  world.press(:glove, 250.0, 620.0)
+  world.press(:water, 100.0, 100.0)
+  expect world.people[0].activity == :tumbling
+}
+
+test "an empty glove sweeps ink along" {
+  var world = deserted(puddle(0, 100.0, 3, 1))
+  world.press(:glove, 80.0, 712.0)
+  for step in 0..60 {
+    world.move_hand(80.0 + 3.0 * F64(step), 712.0)
+    world.advance()
+  }
+
+  expect world.darkness.drops.all(drop => drop.x > 180.0)
+}
+
+test "a banana peel fells the first person to tread on it" {
+  var world = staffed(puddle(0, 480.0, 1, 1), :supervisor, 0, 250.0)
+  hold(edit world, :peel, 270.0, 715.0, 1)
+  expect world.people[0].activity == :skidding
+  staging.run(edit world, 1)
+  expect world.props.is_empty()
+}
