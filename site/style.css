@@ -74,3 +74,4 @@ h1 em { display: block; font-size: 2.7rem; font-weight: 700; letter-spacing: -0.
 .tool-lamp { --daub: #f3a58c }
 .tool-glove { --daub: #b5dcc0 }
 .tool-peel { --daub: #f4e77e }
+.tool-night { --daub: #b3b5d6 }

@@ -10,6 +10,7 @@ pub table label(tool: Tool) -> Str {
   :lamp  => "Desk lamp"
   :glove => "Glove"
   :peel  => "Banana"
+  :night => "Night"
 }
 
 table advice(tool: Tool) -> Str {
@@ -19,6 +20,7 @@ table advice(tool: Tool) -> Str {
   :lamp  => "Drop one by dried dark, which smolders into soot. Deep ink puts it out."
   :glove => "Drag a cleaner by the collar and let fly, or drag the dark to slosh it."
   :peel  => "Drop a peel in someone’s way. It has no use as a cleaning product."
+  :night => "Hold to pour the sky back indoors. You can only use what you’ve thrown out."
 }
 
 view ToolIcon(tool: Tool) {
@@ -29,6 +31,7 @@ view ToolIcon(tool: Tool) {
     :lamp => <Icon name={icons.lamp_desk}/>
     :glove => <Icon name={icons.hand}/>
     :peel => <Icon name={icons.banana}/>
+    :night => <Icon name={icons.moon}/>
   }
 }
 

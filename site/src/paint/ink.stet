@@ -19,9 +19,9 @@ pub fn paint_pools(pen: Pen, darkness: Darkness, view: Area) {
     add_drop(edit pigment, drop, (1.0 - drop.thinness) * (1.0 - drop.thinness))
   }
 
-  for index, wisp in darkness.sky.wisps {
+  for wisp in darkness.sky.wisps {
     if wisp.age >= gush_ticks { continue }
-    place = night.wisp_place(wisp, F64(wisp.age), darkness.sky.settled + index, view)
+    place = night.wisp_place(wisp, F64(wisp.age), view)
     pigment.add(place.x, place.y, 14.0 - 8.0 * F64(wisp.age) / F64(gush_ticks), 1.0)
   }
 

@@ -41,7 +41,7 @@ fn wind(point: Point, view: Area) -> Point {
 }
 
 // A wash, with a darker streak where the bristles were loaded.
-fn paint_stroke(pen: Pen, number: Int, view: Area) {
+pub fn paint_stroke(pen: Pen, number: Int, view: Area) {
   var dice = Dice(-number)
   middle = berth(number, view)
   length = stroke_length(view) * dice.between(0.7, 1.3)
@@ -61,11 +61,6 @@ fn paint_stroke(pen: Pen, number: Int, view: Area) {
 fn downwind(from: Point, heading: Point, distance: F64, view: Area) -> Point {
   ahead = wind(from + heading * (distance / 2.0), view)
   ahead * distance.copysign(ahead.x * heading.x + ahead.y * heading.y)
-}
-
-// Takes a sheet that has the first `painted` strokes, and leaves it with the first `wanted`.
-pub fn bring_up_to_date(pen: Pen, painted: Int, wanted: Int, view: Area) {
-  for number in painted..wanted { paint_stroke(pen, number, view) }
 }
 
 // The moon and the stars are bare paper, so they only show once there's night around them.
@@ -90,26 +85,26 @@ pub fn paint_bare_paper(pen: Pen, view: Area) {
 }
 
 // Where a wisp is at this age. It pours from its window and sags, and then the wind takes it.
-pub fn wisp_place(wisp: Wisp, age: F64, number: Int, view: Area) -> Point {
+pub fn wisp_place(wisp: Wisp, age: F64, view: Area) -> Point {
   start = at(wisp.x, wisp.y)
   outward = at(wisp.facing.x, wisp.facing.y)
-  spread = F64(number % 7) / 7.0
+  spread = F64(wisp.number % 7) / 7.0
   t = age / F64(sky.flight_ticks)
   sway = (t * 8.0 + wisp.y / 200.0).sin() * t
   poured = start
     + outward * ((440.0 + 70.0 * spread) * t * (1.0 - 0.2 * t))
     + at(sway * 30.0, wisp.facing.x.abs() * 2000.0 * t * t * (0.55 - t) * (1.0 - t))
   caught = t.powi(4) * (5.0 - 4.0 * t)
-  poured * (1.0 - caught) + berth(number, view) * caught
+  poured * (1.0 - caught) + berth(wisp.number, view) * caught
 }
 
 pub fn paint_wisps(pen: Pen, outdoors: Sky, view: Area) {
-  for index, wisp in outdoors.wisps {
-    (number, age) = (outdoors.settled + index, F64(wisp.age))
+  for wisp in outdoors.wisps {
+    age = F64(wisp.age)
     flown = age / F64(sky.flight_ticks)
-    head = wisp_place(wisp, age, number, view)
-    tail = wisp_place(wisp, age * 0.88, number, view)
-    belly = wisp_place(wisp, age * 0.94, number, view) * 2.0 - (head + tail) / 2.0
+    head = wisp_place(wisp, age, view)
+    tail = wisp_place(wisp, age * 0.88, view)
+    belly = wisp_place(wisp, age * 0.94, view) * 2.0 - (head + tail) / 2.0
     pen.global_alpha = 0.95 - 0.75 * flown
     pen.fill_style = brush.ink
     brush.leaf(pen, tail, belly, head, 2.5 + 5.0 * flown)

@@ -1,38 +1,43 @@
 // Puts the whole picture together, from back to front.
 import browser
-import ./fumes
-import ./help
-import ./lift_car
-import ./figure
-import ../rules/sky { Sky }
-import ./night
-import ./shutters
 import ../rules/light
+import ../rules/sky { Sky }
 import ../rules/tower { Area }
 import ../rules/world { World }
 import ./brush { Pen }
 import ./building
 import ./camera
+import ./figure
+import ./fumes
+import ./help
 import ./ink
+import ./lift_car
 import ./lighting
+import ./night
+import ./night_sheet { NightSheet }
+import ./shutters
 
-// What never moves is painted once, on sheets that are the size of the canvas. The night
-// builds up on a sheet too, which so far has `night_strokes` strokes on it.
-pub type Scene { pen: Pen, view: Area, night: Pen, back: Pen, front: Pen, night_strokes: Int = 0 }
+// What never moves is painted once, on sheets that are the size of the canvas.
+pub type Scene { pen: Pen, view: Area, night: NightSheet, back: Pen, front: Pen }
 
 // Sets the canvas to this many pixels, which wipes it.
 pub fn Scene.new(canvas: HTMLCanvasElement, width: Int, height: Int) -> Scene {
+  view = camera.view_for(F64(width), F64(height))
   scene = Scene {
     pen: pen_for(canvas, width, height),
-    view: camera.view_for(F64(width), F64(height)),
-    night: pen_for(document.create_element("canvas"), width, height),
-    back: pen_for(document.create_element("canvas"), width, height),
-    front: pen_for(document.create_element("canvas"), width, height),
+    view,
+    night: NightSheet(new_sheet(width, height), new_sheet(width, height), view),
+    back: new_sheet(width, height),
+    front: new_sheet(width, height),
   }
 
   building.paint_back(scene.back)
   building.paint_front(scene.front)
   scene
+}
+
+fn new_sheet(width: Int, height: Int) -> Pen {
+  pen_for(document.create_element("canvas"), width, height)
 }
 
 // A pen that draws in the world's units.
@@ -69,11 +74,10 @@ pub fn Scene.paint(edit self, world: World) {
 }
 
 fn Scene.paint_sky(edit self, sky: Sky) {
-  night.bring_up_to_date(@night, @night_strokes, sky.settled, @view)
-  @night_strokes = sky.settled
+  @night.update(sky.settled)
   @pen.fill_style = brush.paper
   brush.cover(@pen, @view)
-  @lay(@night)
+  @lay(@night.picture())
   night.paint_bare_paper(@pen, @view)
   night.paint_wisps(@pen, sky, @view)
 }

@@ -51,7 +51,14 @@ pub fn Darkness.spill(edit self, windows: Windows) {
     drop = @drops[index]
     if not (drop.form.is_liquid or drop.form.is_airborne) { continue }
     facing = windows.exit_for(drop) else continue
-    @sky.receive(Wisp { x: drop.x, y: drop.y, facing })
+    @sky.receive(Wisp { x: drop.x, y: drop.y, facing, number: @sky.darkness() })
     _ = @drops.swap_remove(index)
   }
+}
+
+// Takes a drop from the sky and puts it at this point, if there's one to take and space for it.
+pub fn Darkness.pour_back(edit self, x: F64, y: F64, edit dice: Dice) {
+  var drop = Drop.at(x + dice.wobble(6.0), y + dice.wobble(6.0), quirk: dice.roll()) else return
+  drop.vy = 2.0
+  if @sky.give_back() { @drops.push(drop) }
 }

@@ -11,6 +11,7 @@ pub table Tool | pours: Supply? | drops: props.Kind? {
   lamp         | none           | :lamp
   glove        | none           | none
   peel         | none           | :peel
+  night        | none           | none
 }
 
 const glove_reach = 26.0

@@ -56,3 +56,11 @@ test "a banana peel fells the first person to tread on it" {
   staging.run(edit world, 1)
   expect world.props.is_empty()
 }
+
+test "night is poured back from the sky, but only where there's space for it" {
+  var world = deserted([])
+  hold(edit world, :night, -200.0, 680.0, 1)
+  expect world.darkness.drops.is_empty()
+  hold(edit world, :night, 250.0, 680.0, 1)
+  expect world.darkness.drops.size == 61 and world.darkness.sky.settled == 4663 - 61
+}

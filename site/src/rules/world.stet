@@ -56,14 +56,16 @@ pub fn World.release(edit self) {
 fn World.use_tool(edit self) {
   edit held = @hand else return
   if held.tool.pours is some(supply) { @splashes.push(Splash(supply, held.x, held.y, edit @dice)) }
+  if held.tool == :night { @darkness.pour_back(held.x, held.y, edit @dice) }
   if held.tool == :glove {
     @darkness.stir((edit drops) => held.use_glove(edit @people, edit drops))
   }
 }
 
 pub fn World.advance(edit self) {
-  // Darkness gets out only by an open window.
-  claim if not old @windows.is_open.has(true) { @darkness.drops.size == old @darkness.drops.size }
+  // Darkness gets out only by an open window, and comes back only if the player pours it.
+  claim if @darkness.drops.size < old @darkness.drops.size { old @windows.is_open.has(true) }
+  claim if @darkness.drops.size > old @darkness.drops.size { old @hand?.tool == some(Tool.night) }
 
   @use_tool()
   @lift.advance(edit @dice)
