@@ -15,16 +15,25 @@
 
 body { background: var(--paper); color: var(--ink) }
 
-main { position: relative; height: 100dvh; overflow: hidden }
+/* The picture fills the window, and the slips lie on it either side of the tower. */
+main {
+  display: grid;
+  grid-template: "report . tray" 1fr "report . controls" auto / 16.5rem 1fr 14.5rem;
+  gap: 0.6rem;
+  align-items: end;
+  position: relative;
+  height: 100dvh;
+  padding: 1.25rem;
+}
 
-canvas { display: block; width: 100%; height: 100%; touch-action: none; user-select: none; cursor: crosshair }
+canvas { position: absolute; inset: 0; width: 100%; height: 100%; touch-action: none; user-select: none; cursor: crosshair }
 canvas.with-glove { cursor: grab }
 canvas.with-glove:active { cursor: grabbing }
 canvas.over-window { cursor: pointer }
 
 /* A slip of paper that lies on the picture, and stays readable once the sky is black. */
 .slip {
-  position: absolute;
+  z-index: 1;
   padding: 1rem 1.1rem;
   background: var(--white);
   border: solid var(--ink);
@@ -32,12 +41,26 @@ canvas.over-window { cursor: pointer }
   border-radius: 14rem 0.7rem 12rem 0.6rem / 0.6rem 12rem 0.7rem 14rem;
 }
 
-header.slip { left: 1.25rem; bottom: 1.25rem; width: 16rem }
+.report { grid-area: report }
 
 h1 { margin: 0; font-size: 1.5rem; font-weight: 400; line-height: 1 }
 h1 em { display: block; font-size: 2.7rem; font-weight: 700; letter-spacing: -0.03em }
 
-.tray { right: 1.25rem; bottom: 1.25rem; width: 12.5rem; padding: 0.8rem }
+.news { min-height: 2.6em; margin: 0.6rem 0; color: var(--vermilion); font-style: italic; line-height: 1.3 }
+.score { margin: 0 0 0.4rem; white-space: nowrap }
+.score strong { font-size: 1.9rem; line-height: 1 }
+
+.ledger { display: block; margin: 0; font-size: 0.92rem; line-height: 1.4; font-variant-numeric: lining-nums tabular-nums }
+.ledger div { display: flex; justify-content: space-between }
+.ledger dt, .ledger dd { margin: 0; color: inherit; font: inherit }
+.ledger .nil { color: #77726a }
+.ledger div:last-child { margin-top: 0.25rem; padding-top: 0.2rem; border-top: 3px double var(--ink); font-weight: 700 }
+
+.controls { grid-area: controls; display: flex; flex-wrap: wrap; justify-content: space-around; padding: 0.5rem }
+.controls button { color: var(--ink) }
+.controls .windows { width: 100%; color: var(--vermilion); font-size: 1.05rem; font-weight: 700 }
+
+.tray { grid-area: tray; padding: 0.8rem }
 .tools { display: grid; gap: 2px }
 
 .tools button {
@@ -50,6 +73,7 @@ h1 em { display: block; font-size: 2.7rem; font-weight: 700; letter-spacing: -0.
   border-radius: 1.4rem 0.5rem 1.6rem 1.2rem / 1.2rem 1.6rem 0.5rem 1.4rem;
 }
 
+.tools .shortcut { margin-left: auto }
 .tools button:hover { background: var(--paper) }
 .tools button[aria-pressed="true"] { background: var(--ink); color: var(--white) }
 
@@ -75,3 +99,31 @@ h1 em { display: block; font-size: 2.7rem; font-weight: 700; letter-spacing: -0.
 .tool-glove { --daub: #b5dcc0 }
 .tool-peel { --daub: #f4e77e }
 .tool-night { --daub: #b3b5d6 }
+
+/* When there's no room beside the tower, the slips become bars above and below it. */
+@media (max-width: 64rem), (max-aspect-ratio: 13/10), (max-height: 36rem) {
+  main {
+    grid-template: "report" auto "stage" minmax(0, 1fr) "tray" auto "controls" auto / minmax(0, 1fr);
+    gap: 0;
+    align-items: stretch;
+    padding: 0;
+  }
+
+  canvas { grid-area: stage }
+  .slip { padding: 0.4rem 0.6rem; border-width: 0; border-radius: 0 }
+  .report { display: grid; grid-template-columns: 1fr auto; align-items: baseline; align-content: start }
+  h1, h1 em, .score strong { display: inline; font-size: 1.3rem }
+  .news { order: 1; grid-column: 1 / -1 }
+  .news, .advice, .score { min-height: 0; margin: 0.1rem 0; font-size: 0.88rem }
+  .advice { min-height: 2.6em; text-align: center }
+  .ledger, .tools .shortcut { display: none }
+  .tools { grid-template-columns: repeat(7, minmax(0, 1fr)); gap: 0 }
+  .tools button { flex-direction: column; gap: 0.1rem; padding: 0.3rem 0; font-size: 0.75rem; white-space: nowrap; border-radius: 0.5rem }
+  .controls { justify-content: center; padding-top: 0 }
+  .controls .windows { width: auto }
+}
+
+/* A phone on its side has the bars next to the picture. */
+@media (max-height: 36rem) and (min-aspect-ratio: 3/2) {
+  main { grid-template: "stage report" 1fr "stage tray" auto "stage controls" auto / minmax(0, 1fr) 24rem }
+}

@@ -1,14 +1,17 @@
-import ./tray { Tray }
-import ./sandbox
+import widgets/dialog
+import widgets/tooltips
+import ./controls { Controls }
+import ./report { Report }
 import ./stage { Stage }
+import ./tray { Tray }
 
 view Page() {
-  <main class="light">
-    <header class="slip">
-      <h1>"Mopping Up " <em>"the Dark"</em></h1>
-      <button on.click={sandbox.set_all_windows(true)}>"Open all"</button>
-    </header>
+  <main class="light" on.keydown={controls.press_key(event)}>
+    <Report/>
     <Stage/>
     <Tray/>
+    <Controls/>
+    <dialog.ConfirmDialog/>
+    <tooltips.Tooltips/>
   </main>
 }

@@ -28,3 +28,9 @@ pub fn click_at(tab: BrowserTab, x: F64, y: F64) {
 pub fn sky_lightness(tab: BrowserTab, y: F64) -> Int {
   [-300.0, -200.0, -100.0, 0.0, 100.0, 400.0, 500.0, 800.0].sum(x => lightness(tab, x, y)) / 8
 }
+
+// The figure beside a heading in the ledger.
+pub fn drops(tab: BrowserTab, heading: Str) -> Int {
+  row = tab.texts(css(".ledger dt")).find(heading) else panic("the ledger has no such heading")
+  tab.texts(css(".ledger dd"))[row].replace(",", "").to_int() else panic("that isn't a number")
+}

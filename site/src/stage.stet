@@ -21,7 +21,7 @@ var is_over_window = false
 pub view Stage() {
   <canvas
     role="img"
-    aria-label="A tower full of ink"
+    aria-label="A cutaway tower, where cleaners are mopping ink. Rooms lit: {sandbox.rooms_lit}"
     class="with-{sandbox.tool.name}"
     class.over-window={@is_over_window}
     on.mount={await animate(element)}
@@ -88,6 +88,6 @@ fn animate(canvas: HTMLCanvasElement) {
 
     (width, height) = pixel_size(canvas)
     if not scene.has_size(width, height) { scene = Scene(canvas, width, height) }
-    scene.paint(sandbox.world)
+    scene.paint(sandbox.world, sandbox.brightness)
   }
 }

@@ -1,5 +1,6 @@
 // The supply cupboard, from which the player picks what to use.
 import icons { Icon }
+import widgets/shortcuts { KeyCaps, Keys }
 import ./rules/hand { Tool }
 import ./sandbox
 
@@ -12,6 +13,8 @@ pub table label(tool: Tool) -> Str {
   :peel  => "Banana"
   :night => "Night"
 }
+
+pub fn key(tool: Tool) -> Keys { "{Int(tool) + 1}" }
 
 table advice(tool: Tool) -> Str {
   :water => "Hold to pour. Thins the dark, speeds it up, and washes off stains and wax."
@@ -41,11 +44,13 @@ pub view Tray() {
       for tool in Tool.all {
         <button
           class="plain tool-{tool.name}"
+          aria-label={label(tool)}
           aria-pressed={tool == sandbox.tool}
           on.click={sandbox.choose(tool)}
         >
           <span class="daub"><ToolIcon tool={tool}/></span>
           {label(tool)}
+          <KeyCaps keys={key(tool)}/>
         </button>
       }
     </div>

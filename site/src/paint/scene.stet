@@ -1,6 +1,5 @@
 // Puts the whole picture together, from back to front.
 import browser
-import ../rules/light
 import ../rules/sky { Sky }
 import ../rules/tower { Area }
 import ../rules/world { World }
@@ -57,10 +56,10 @@ pub fn Scene.has_size(self, width: Int, height: Int) -> Bool {
   @pen.canvas.width == width and @pen.canvas.height == height
 }
 
-pub fn Scene.paint(edit self, world: World) {
+pub fn Scene.paint(edit self, world: World, brightness: [Int]) {
   @paint_sky(world.darkness.sky)
   @lay(@back)
-  lighting.paint_rooms(@pen, light.by_room(world.darkness))
+  lighting.paint_rooms(@pen, brightness)
   ink.paint_stains(@pen, world.darkness.drops)
   ink.paint_pools(@pen, world.darkness, @view)
   fumes.paint(@pen, world.darkness.drops)

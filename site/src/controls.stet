@@ -1,0 +1,81 @@
+// The buttons that act on the whole tower, and the keyboard.
+import icons { Icon }
+import widgets/dialog
+import widgets/shortcuts { Command }
+import ./rules/hand { Tool }
+import ./rules/tower
+import ./sandbox
+import ./tray
+
+type Order = choose(Tool) | swing_windows | pause
+
+var listener = shortcuts.Listener()
+
+live are_all_open = sandbox.open_windows == tower.window_count
+
+fn commands() -> List<Command<Order>> {
+  Tool.all.map(tool => Command {
+    id: Order.choose(tool),
+    label: tray.label(tool),
+    keys: tray.key(tool),
+  })
+    + [
+      Command { id: Order.swing_windows, label: "Open or shut all windows", keys: "w" },
+      Command { id: Order.pause, label: "Pause or resume", keys: "p" },
+    ]
+}
+
+pub fn press_key(event: KeyEvent) {
+  if @listener.press(event, commands()) is some(order) { carry_out(order) }
+}
+
+fn carry_out(order: Order) {
+  match order {
+    :choose(tool) => sandbox.choose(tool)
+    :swing_windows => sandbox.set_all_windows(not @are_all_open)
+    :pause => sandbox.toggle_pause()
+  }
+}
+
+action ask_to_start_over() {
+  skip if running
+
+  is_sure = await dialog.confirm(
+    "Start a new shift?",
+    detail: "All of the night goes back in the tower.",
+    accept: "Refill the tower",
+  )
+  if is_sure { sandbox.start_over() }
+}
+
+pub view Controls() {
+  pause_label = if sandbox.is_paused { "Resume" } else { "Pause" }
+
+  <section class="slip controls" aria-label="Controls">
+    <button
+      class="ghost windows"
+      data-tip="Skylights too"
+      data-tip-keys="W"
+      on.click={carry_out(:swing_windows)}
+    >
+      if @are_all_open { "Shut all windows" } else { "Open all windows" }
+    </button>
+    <button
+      class="ghost icon"
+      aria-label={pause_label}
+      data-tip={pause_label}
+      data-tip-keys="P"
+      on.click={carry_out(:pause)}
+    >
+      if sandbox.is_paused { <Icon name={icons.play}/> } else { <Icon name={icons.pause}/> }
+    </button>
+    <button
+      class="ghost icon"
+      aria-label="Start over"
+      data-tip="Start over"
+      on.click={ask_to_start_over()}
+    >
+      <Icon name={icons.rotate_ccw}/>
+    </button>
+  </section>
+}

@@ -1,0 +1,43 @@
+// The title, and how the job is going.
+import ./rules/tower { room_count }
+import ./sandbox
+
+live news = {
+  if sandbox.tally.sky == sandbox.tally.total() {
+    "Spotless. All of the dark is outside, being the night."
+  } else if sandbox.open_windows == 0 {
+    "The dark has nowhere to go. Press a red window to let it out."
+  } else if sandbox.tally.dried > sandbox.tally.wet {
+    "It’s drying on. Water lifts a stain, and a desk lamp burns one."
+  } else {
+    "A room lights up when its last drop is gone. Pour in some help."
+  }
+}
+
+pub view Report() {
+  <header class="slip report">
+    <h1>"Mopping Up " <em>"the Dark"</em></h1>
+    <p class="news">{@news}</p>
+    <p class="score"><strong>"{sandbox.rooms_lit}"</strong> " of {room_count} rooms lit"</p>
+    <Ledger/>
+  </header>
+}
+
+view Ledger() {
+  tally = sandbox.tally
+
+  <dl class="ledger" aria-label="Drops of darkness">
+    <Entry label="Wet ink" drops={tally.wet}/>
+    <Entry label="Dried on" drops={tally.dried}/>
+    <Entry label="Foam" drops={tally.foam}/>
+    <Entry label="Waxed down" drops={tally.waxed}/>
+    <Entry label="Embers and soot" drops={tally.soot}/>
+    <Entry label="On the staff" drops={tally.on_staff}/>
+    <Entry label="Night sky" drops={tally.sky}/>
+    <Entry label="Drops of dark" drops={tally.total()}/>
+  </dl>
+}
+
+view Entry(label: Str, drops: Int) {
+  <div class.nil={drops == 0}><dt>{label}</dt><dd>{drops.with_commas()}</dd></div>
+}

@@ -1,0 +1,33 @@
+// Where all the darkness is, as the page lists it.
+import ./darkness { Darkness }
+
+pub data Tally {
+  wet: Int = 0,
+  dried: Int = 0,
+  foam: Int = 0,
+  soot: Int = 0,
+  waxed: Int = 0,
+  on_staff: Int = 0,
+  sky: Int = 0,
+}
+
+pub fn Tally.total(self) -> Int { @wet + @dried + @foam + @soot + @waxed + @on_staff + @sky }
+
+pub fn Tally.new(dark: Darkness) -> Tally {
+  // No drop is left off the list, or counted twice.
+  claim result.total() == darkness.total
+
+  var tally = Tally { sky: dark.sky.darkness() }
+  for drop in dark.drops {
+    match drop.form {
+      :wet => tally.wet += 1
+      :dried => tally.dried += 1
+      :foam => tally.foam += 1
+      :smoldering | :soot => tally.soot += 1
+      :tacky | :glued => tally.waxed += 1
+      :on_shoes | :on_clothes => tally.on_staff += 1
+    }
+  }
+
+  tally
+}
