@@ -2,6 +2,7 @@
 import browser
 import ../rules/tower { Area, Floor, Wing, tile_size }
 import ./brush { Pen, area, at }
+import ./furniture
 
 // What the ink flows in front of.
 pub fn paint_back(pen: Pen) {
@@ -11,7 +12,11 @@ pub fn paint_back(pen: Pen) {
   }
 
   paint_shafts(pen)
-  for room in tower.rooms { paint_vent(pen, room) }
+  for room in tower.rooms {
+    paint_vent(pen, room)
+    furniture.paint(pen, room)
+  }
+
   for floor in 0..tower.top_floor { paint_banister(pen, floor) }
   paint_crown(pen)
 }

@@ -7,6 +7,8 @@ import ./brush { Pen, at }
 // The gloom stops short of black, so that ink can still be seen against it.
 const deepest_gloom = 0.78
 
+const beam_length = 150.0
+
 pub fn paint_rooms(pen: Pen, brightness: [Int]) {
   for number, room in tower.rooms {
     is_lit = brightness[number] == light.fully_lit
@@ -38,4 +40,16 @@ fn paint_ceiling_lamp(pen: Pen, room: Room, is_lit: Bool) {
   pen.fill_style = brush.ink
   pen.fill_rect(x - 0.4, room.area.top, 0.8, 8)
   brush.curve(pen, at(x - 6.5, y + 1.0), at(x, y - 7.0), at(x + 7.0, y + 1.5), 3.4)
+}
+
+// A lit room shines out of its window.
+pub fn paint_beams(pen: Pen, brightness: [Int]) {
+  for opening in tower.openings {
+    pane = at(opening.area.middle_x(), opening.area.middle_y())
+    room = tower.room_at(pane.x, pane.y) else panic("each window belongs to a room")
+    if brightness[room] != light.fully_lit { continue }
+    far_end = pane + at(opening.facing.x, opening.facing.y) * beam_length
+    pen.fill_style = brush.glow(pen, pane.x, pane.y, beam_length, 0.7)
+    pen.fill(brush.ribbon([pane, far_end], [32.0, 110.0]))
+  }
 }

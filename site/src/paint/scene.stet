@@ -6,6 +6,7 @@ import ../rules/world { World }
 import ./brush { Pen }
 import ./building
 import ./camera
+import ./city
 import ./figure
 import ./fumes
 import ./help
@@ -30,6 +31,7 @@ pub fn Scene.new(canvas: HTMLCanvasElement, width: Int, height: Int) -> Scene {
     front: new_sheet(width, height),
   }
 
+  city.paint(scene.back, view)
   building.paint_back(scene.back)
   building.paint_front(scene.front)
   scene
@@ -58,6 +60,7 @@ pub fn Scene.has_size(self, width: Int, height: Int) -> Bool {
 
 pub fn Scene.paint(edit self, world: World, brightness: [Int]) {
   @paint_sky(world.darkness.sky)
+  lighting.paint_beams(@pen, brightness)
   @lay(@back)
   lighting.paint_rooms(@pen, brightness)
   ink.paint_stains(@pen, world.darkness.drops)
