@@ -11,6 +11,7 @@ import ./figure
 import ./fumes
 import ./help
 import ./ink
+import ./lettering
 import ./lift_car
 import ./lighting
 import ./night
@@ -73,6 +74,14 @@ pub fn Scene.paint(edit self, world: World, brightness: [Int]) {
   ink.paint_carried(@pen, world.darkness.drops)
   for prop in world.props { help.paint_prop(@pen, prop) }
   help.paint_splashes(@pen, world.splashes)
+  @paint_words(world)
+}
+
+fn Scene.paint_words(self, world: World) {
+  if world.darkness.sky.darkness() == 0 { lettering.paint_invitation(@pen, @view) }
+  for remark in world.remarks {
+    lettering.paint_speech(@pen, world.people[remark.speaker], remark.words, @view)
+  }
 }
 
 fn Scene.paint_sky(edit self, sky: Sky) {

@@ -1,4 +1,5 @@
 // The whole sandbox, and what happens in it at each tick.
+import ./chatter { Remark }
 import ./crew
 import ./darkness { Darkness }
 import ./dice { Dice }
@@ -23,6 +24,7 @@ pub data World {
   windows: Windows = Windows(),
   splashes: List<Splash> = [],
   props: List<Prop> = [],
+  remarks: List<Remark> = [],
   hand: Hand? = none,
   lift: Lift = Lift(4),
 }
@@ -87,6 +89,7 @@ pub fn World.advance(edit self) {
   })
 
   @darkness.spill(@windows)
+  chatter.advance(edit @remarks, @people, edit @dice)
 }
 
 fn advance_drop(edit drop: Drop, windows: Windows, lift: Lift, people: [Person], edit dice: Dice) {

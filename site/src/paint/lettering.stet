@@ -1,0 +1,45 @@
+// The words in the picture.
+import browser
+import ../rules/person { Person }
+import ../rules/tower { Area }
+import ./brush { Pen, at }
+
+const typeface =
+  "'Iowan Old Style', 'Palatino Linotype', Palatino, Georgia, 'Liberation Serif', serif"
+
+pub fn paint_speech(pen: Pen, speaker: Person, words: Str, view: Area) {
+  pen.font = "italic 15px {typeface}"
+  pen.text_align = :center
+  width = pen.measure_text(words).width + 16.0
+  x = max(min(speaker.x + 12.0, view.right - width / 2.0), view.left + width / 2.0)
+  bottom = speaker.y - 50.0
+
+  balloon = Path2D()
+  balloon.round_rect(x - width / 2.0, bottom - 21.0, width, 21, 10)
+  balloon.move_to(speaker.x, bottom - 2.0)
+  balloon.line_to(speaker.x + 9.0, bottom - 2.0)
+  balloon.line_to(speaker.x + 1.0, bottom + 7.0)
+  balloon.close_path()
+  pen.stroke_style = brush.ink
+  pen.line_width = 2.4
+  pen.stroke(balloon)
+  pen.fill_style = brush.white
+  pen.fill(balloon)
+  pen.fill_style = brush.ink
+  pen.fill_text(words, x, bottom - 6.0)
+}
+
+// Points a newcomer to a window, if there's enough sky to write on.
+pub fn paint_invitation(pen: Pen, view: Area) {
+  pane = tower.openings[2 * tower.top_floor].area
+  tip = at(pane.left - 12.0, pane.middle_y())
+  if tip.x - 250.0 < view.left { return }
+
+  pen.fill_style = brush.vermilion
+  brush.curve(pen, tip + at(-120.0, -42.0), tip + at(-90.0, 12.0), tip, 5.0)
+  brush.curve(pen, tip, tip + at(-10.0, -3.0), tip + at(-19.0, -10.0), 4.5)
+  brush.curve(pen, tip, tip + at(-9.0, 5.0), tip + at(-15.0, 14.0), 4.5)
+  pen.font = "italic 30px {typeface}"
+  pen.text_align = :center
+  pen.fill_text("Open a window", tip.x - 135.0, tip.y - 56.0)
+}
