@@ -34,7 +34,7 @@ canvas.over-window { cursor: pointer }
 /* A slip of paper that lies on the picture, and stays readable once the sky is black. */
 .slip {
   z-index: 1;
-  padding: 1rem 1.1rem;
+  padding: 1.25rem 1.1rem 1rem;
   background: var(--white);
   border: solid var(--ink);
   border-width: 1.5px 2px 3px 1.5px;
@@ -74,6 +74,7 @@ h1 em { display: block; font-size: 2.7rem; font-weight: 700; letter-spacing: -0.
 }
 
 .tools .shortcut { margin-left: auto }
+.tools kbd { color: inherit }
 .tools button:hover { background: var(--paper) }
 .tools button[aria-pressed="true"] { background: var(--ink); color: var(--white) }
 

@@ -44,7 +44,7 @@ test "starting over asks first, and then empties the sky" {
 
 test "the keys do what the buttons say they do" {
   tab = open_tower()
-  for index, name in ["Water", "Soap", "Floor wax", "Desk lamp", "Glove", "Banana", "Night"] {
+  for index, name in ["Water", "Soap", "Wax", "Lamp", "Glove", "Banana", "Night"] {
     tab.press("{index + 1}")
     expect tab.attribute(css(".tools [aria-pressed=true]"), "aria-label") == name
   }

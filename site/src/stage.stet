@@ -1,9 +1,9 @@
 // The canvas, and the loop that keeps it moving.
 import browser
-import ./rules/windows
 import ./paint/camera
-import ./rules/drop { ticks_per_second }
 import ./paint/scene { Scene }
+import ./rules/drop { ticks_per_second }
+import ./rules/windows
 import ./sandbox
 
 // More pixels than this cost frames, and brushwork doesn't need them.

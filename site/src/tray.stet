@@ -7,8 +7,8 @@ import ./sandbox
 pub table label(tool: Tool) -> Str {
   :water => "Water"
   :soap  => "Soap"
-  :wax   => "Floor wax"
-  :lamp  => "Desk lamp"
+  :wax   => "Wax"
+  :lamp  => "Lamp"
   :glove => "Glove"
   :peel  => "Banana"
   :night => "Night"
@@ -19,8 +19,8 @@ pub fn key(tool: Tool) -> Keys { "{Int(tool) + 1}" }
 table advice(tool: Tool) -> Str {
   :water => "Hold to pour. Thins the dark, speeds it up, and washes off stains and wax."
   :soap  => "Hold to pour. Raises the dark into foam, which climbs the vents and bursts."
-  :wax   => "Hold to pour. Glues the dark to everything. Try the man in the bowler hat."
-  :lamp  => "Drop one by dried dark, which smolders into soot. Deep ink puts it out."
+  :wax   => "Hold to pour. Floor wax glues the dark to everything. Try the supervisor."
+  :lamp  => "Drop a desk lamp by dried dark to burn it to soot. Deep ink puts it out."
   :glove => "Drag a cleaner by the collar and let fly, or drag the dark to slosh it."
   :peel  => "Drop a peel in someone’s way. It has no use as a cleaning product."
   :night => "Hold to pour the sky back indoors. You can only use what you’ve thrown out."

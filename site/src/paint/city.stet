@@ -34,7 +34,8 @@ fn paint_block(pen: Pen, block: Area, strength: F64) {
   for share in [0.18, 0.5, 0.82] {
     x = block.left + block.width() * share
     pen.fill_style = brush.ink_wash(strength * dice.between(0.8, 1.2))
-    brush.line(pen, at(x, block.top + dice.wobble(2.0)), at(x, street + 2.0), block.width() * 0.38)
+    spine = [at(x, block.top + dice.wobble(1.5)), at(x + dice.wobble(1.5), street + 2.0)]
+    pen.fill(brush.ribbon(spine, [block.width() * 0.38, block.width() * 0.31]))
     if dice.chance(0.12) {
       brush.line(pen, at(x, block.top), at(x, block.top - 22.0), 2.0)
     }

@@ -1,11 +1,11 @@
 // The darkness that's in the tower.
 import browser
-import ../rules/drop { Drop }
-import ./night
-import ../rules/tower { Area }
 import ../rules/darkness { Darkness }
+import ../rules/drop { Drop }
+import ../rules/tower { Area }
 import ./blots { Blots }
 import ./brush { Pen, at }
+import ./night
 
 // For this many ticks, a wisp is still part of the gush from its window.
 const gush_ticks = 30

@@ -29,9 +29,9 @@ pub fn paint_speech(pen: Pen, speaker: Person, words: Str, view: Area) {
   pen.fill_text(words, x, bottom - 6.0)
 }
 
-// Points a newcomer to a window, if there's enough sky to write on.
+// Points a newcomer to a window halfway up, if there's enough sky to write on.
 pub fn paint_invitation(pen: Pen, view: Area) {
-  pane = tower.openings[2 * tower.top_floor].area
+  pane = tower.openings[10].area
   tip = at(pane.left - 12.0, pane.middle_y())
   if tip.x - 250.0 < view.left { return }
 

@@ -7,8 +7,8 @@ import ./tower { room_count }
 pub const fully_lit = 1_000_000
 
 // A room that has any ink at all has its lamp off, so the last drop makes the biggest difference.
-const brightest_unlit = 860_000
-const ink_that_halves_light = 45
+const brightest_unlit = 760_000
+const ink_that_halves_light = 36
 
 pub fn brightness(ink: Int) -> Int {
   require 0 <= ink <= darkness.total

@@ -1,4 +1,4 @@
-expect brightness(45) == 430_000
+expect brightness(36) == 380_000
 
 test "ink of any form dims the room that it's in, and no other" {
   // Two drops are in the lobby's west room, one is in the top east room, and one is in the shaft.
@@ -7,7 +7,7 @@ test "ink of any form dims the room that it's in, and no other" {
   drops[2].become(each(drop.Form.all))
 
   var expected = List.filled(27, 1_000_000)
-  expected[0] = 823_404
-  expected[26] = 841_304
+  expected[0] = 720_000
+  expected[26] = 739_459
   expect by_room(Darkness(drops)) == expected
 }
