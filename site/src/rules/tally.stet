@@ -18,7 +18,9 @@ pub fn Tally.new(dark: Darkness) -> Tally {
   claim result.total() == darkness.total
 
   var tally = Tally { sky: dark.sky.darkness() }
-  for drop in dark.drops {
+  for counted, drop in dark.drops {
+    invariant tally.total() == dark.sky.darkness() + counted
+
     match drop.form {
       :wet => tally.wet += 1
       :dried => tally.dried += 1
