@@ -64,6 +64,16 @@ pub fn ribbon(spine: [Point], widths: [F64]) -> Path2D {
   shape
 }
 
+pub fn fill_loops(pen: Pen, loops: [List<Point>]) {
+  pen.begin_path()
+  for points in loops {
+    pen.move_to(points[0].x, points[0].y)
+    for point in points[1..] { pen.line_to(point.x, point.y) }
+  }
+
+  pen.fill()
+}
+
 pub fn curve(pen: Pen, from: Point, via: Point, to: Point, width: F64) {
   pen.fill(stroke_shape(from, via, to, width))
 }

@@ -10,30 +10,27 @@ import ./night
 // For this many ticks, a wisp is still part of the gush from its window.
 const gush_ticks = 30
 
-// All the liquid is painted as a pale wash, and then darker wherever there's enough pigment.
+// Watered ink is a pale wash, which is darker wherever there's enough pigment.
 pub fn paint_pools(pen: Pen, darkness: Darkness, view: Area) {
-  var pools = Blots(), pigment = Blots()
-  for drop in darkness.drops {
-    if drop.form is not :wet | :tacky | :glued { continue }
-    add_drop(edit pools, drop, 1.0)
-    add_drop(edit pigment, drop, (1.0 - drop.thinness) * (1.0 - drop.thinness))
-  }
-
+  var pigment = Blots()
+  for drop in darkness.drops { add_drop(edit pigment, drop, (1.0 - drop.thinness).powi(2)) }
   for wisp in darkness.sky.wisps {
     if wisp.age >= gush_ticks { continue }
     place = night.wisp_place(wisp, F64(wisp.age), view)
     pigment.add(place.x, place.y, 14.0 - 8.0 * F64(wisp.age) / F64(gush_ticks), 1.0)
   }
 
-  if darkness.drops.any(drop => drop.thinness > 0.25) {
-    pen.fill_style = "rgb(58 74 104 / 0.62)"
-    pen.fill(pools.deeper_than(0.5))
-    pen.fill_style = "rgb(24 30 50 / 0.55)"
-    pen.fill(pigment.deeper_than(0.24))
+  var wash = Blots()
+  for drop in darkness.drops {
+    if drop.thinness > 0.05 { add_drop(edit wash, drop, 1.0) }
   }
 
+  pen.fill_style = "rgb(48 62 92 / 0.7)"
+  brush.fill_loops(pen, wash.shores(0.5))
+  pen.fill_style = brush.ink_wash(0.45)
+  brush.fill_loops(pen, pigment.shores(0.27))
   pen.fill_style = brush.ink
-  pen.fill(pigment.deeper_than(0.5))
+  brush.fill_loops(pen, pigment.shores(0.5))
   paint_gleams(pen, darkness.drops)
   for drop in darkness.drops {
     if drop.form is :tacky | :glued { paint_polish(pen, drop) }
@@ -42,6 +39,7 @@ pub fn paint_pools(pen: Pen, darkness: Darkness, view: Area) {
 
 // A drop in a pool is wide enough to leave no gaps. One on its own is small, and has a tail.
 fn add_drop(edit blots: Blots, drop: Drop, depth: F64) {
+  if drop.form is not :wet | :tacky | :glued { return }
   blots.add(
     drop.x,
     drop.y,
@@ -66,7 +64,7 @@ fn paint_gleams(pen: Pen, drops: [Drop]) {
   }
 
   pen.stroke_style = "rgb(170 185 220 / 0.3)"
-  pen.line_width = 1.0
+  pen.line_width = 0.9
   pen.stroke()
 }
 

@@ -13,7 +13,7 @@ data Sheet { pen: Pen, strokes: Int = 0 }
 pub type NightSheet { shown: Sheet, spare: Sheet, view: Area }
 
 pub fn NightSheet.new(first: Pen, second: Pen, view: Area) -> NightSheet {
-  NightSheet { shown: Sheet { pen: first }, spare: Sheet { pen: second }, view }
+  NightSheet { shown: blank_sheet(first, view), spare: blank_sheet(second, view), view }
 }
 
 pub fn NightSheet.picture(self) -> Pen { @shown.pen }
@@ -21,7 +21,7 @@ pub fn NightSheet.picture(self) -> Pen { @shown.pen }
 pub fn NightSheet.update(edit self, strokes: Int) {
   if strokes >= @shown.strokes { return @shown.paint_up_to(strokes, @view) }
 
-  if @spare.strokes > strokes { @spare.wipe(@view) }
+  if @spare.strokes > strokes { @spare = blank_sheet(@spare.pen, @view) }
   @spare.paint_up_to(min(strokes, @spare.strokes + repainted_in_a_frame), @view)
   if @spare.strokes == strokes { (@shown, @spare) = (@spare, @shown) }
 }
@@ -31,7 +31,8 @@ fn Sheet.paint_up_to(edit self, strokes: Int, view: Area) {
   @strokes = strokes
 }
 
-fn Sheet.wipe(edit self, view: Area) {
-  @pen.clear_rect(view.left, view.top, view.width(), view.height())
-  @strokes = 0
+fn blank_sheet(pen: Pen, view: Area) -> Sheet {
+  pen.fill_style = brush.paper
+  brush.cover(pen, view)
+  Sheet { pen }
 }

@@ -50,8 +50,7 @@ fn pen_for(canvas: HTMLCanvasElement, width: Int, height: Int) -> Pen {
   view = camera.view_for(F64(width), F64(height))
   scale = F64(width) / view.width()
   pen.set_transform(scale, 0, 0, scale, -view.left * scale, -view.top * scale)
-  pen.line_cap = :round
-  pen.line_join = :round
+  pen.line_join = :bevel
   pen
 }
 
@@ -86,8 +85,6 @@ fn Scene.paint_words(self, world: World) {
 
 fn Scene.paint_sky(edit self, sky: Sky) {
   @night.update(sky.settled)
-  @pen.fill_style = brush.paper
-  brush.cover(@pen, @view)
   @lay(@night.picture())
   night.paint_bare_paper(@pen, @view)
   night.paint_wisps(@pen, sky, @view)
