@@ -1,0 +1,59 @@
+import ./light
+import ./staging { puddle }
+import ./tower
+
+// `x` and `y` cover the tower and the sky around it.
+data Gesture { tool: Tool, x: u8, y: u8, drag_x: i8, drag_y: i8, is_released: Bool }
+
+fn perform(edit world: World, gesture: Gesture) {
+  (x, y) = (F64(gesture.x) * 2.4 - 50.0, 740.0 - F64(gesture.y) * 3.1)
+  world.press(gesture.tool, x, y)
+  for _ in 0..10 { world.advance() }
+  world.move_hand(x + F64(gesture.drag_x), y + F64(gesture.drag_y))
+  for _ in 0..10 { world.advance() }
+  if gesture.is_released { world.release() }
+}
+
+test "whatever the player does, no ink and nobody goes missing" (
+  seed: Int,
+  gestures: [Gesture; 8],
+) {
+  set_time_limit(120s)
+  var world =
+    staging.deserted(tower.floors.flat_map(floor => puddle(floor, 230.0, 5, 2)), seed: seed)
+  world.people = crew.hire(edit world.dice)
+  for gesture in gestures {
+    perform(edit world, gesture)
+    sky = world.darkness.sky
+    expect world.darkness.drops.size + sky.wisps.size + sky.settled == 4663
+    expect world.people.all(
+      person => tower.interior(person.floor()).grown(8.0).has(person.x, person.y)
+    )
+  }
+
+  world.release()
+  expect world.people.size == 10 and world.people.all(person => person.activity != :dangling)
+}
+
+test "with the windows open, the crew light the whole tower in the end, despite the help" {
+  set_time_limit(300s)
+  var world = World(each(1, 2, 3))
+  world.windows.set_all(true)
+  staging.run(edit world, 15)
+  for floor in tower.floors {
+    for tool in Tool.all {
+      staging.hold(
+        edit world,
+        tool,
+        world.dice.between(70.0, 440.0),
+        tower.floor_y(floor) - 30.0,
+        1,
+      )
+    }
+  }
+
+  staging.run(edit world, 600)
+  expect light.by_room(world.darkness) == List.filled(27, light.fully_lit)
+  expect world.darkness.sky.settled == 4663
+  expect world.people.all(person => person.activity == :cheering)
+}
