@@ -1,5 +1,5 @@
-import test_tabs { wait }
-import ./helpers { click_at, lightness, open_tower, sky_lightness }
+import test_tabs { BrowserTab, becomes_true, css, wait }
+import ./helpers { click_at, drops, lightness, open_tower, point, sky_lightness }
 import ./rules/tower
 
 with test_tabs
@@ -22,4 +22,50 @@ test "a window that's clicked drains the top floor, and the sky darkens from the
   expect lightness(tab, 230.0, 16.0) > 100
   expect sky_lightness(tab, -130.0) < 120 and sky_lightness(tab, -130.0) < sky_lightness(tab, -30.0)
   expect lightness(tab, -300.0, 450.0) > 220
+}
+
+// A small window is quicker to paint.
+fn work_until_spotless(tab: BrowserTab) {
+  tab.click("Open all windows")
+  tab.resize(320, 400)
+  for _ in 0..80 {
+    if tab.is_visible("Spotless. All of the dark is outside, being the night.") { break }
+    wait(5s)
+  }
+
+  wait(3s)
+  tab.resize(1200, 892)
+  wait(200ms)
+}
+
+// These steps share one test, since it takes a whole game to get to them.
+test "a spotless tower shines against the night, until some is poured back and burned" {
+  set_time_limit(15m)
+  tab = open_tower()
+  expect tab.texts(css(".score")) == ["0 of 27 rooms lit"]
+  work_until_spotless(tab)
+  tab.screenshot("spotless")
+  expect tab.texts(css(".score")) == ["27 of 27 rooms lit"] and drops(tab, "Night sky") == 4663
+  expect [-130.0, -30.0].all(y => sky_lightness(tab, y) < 70)
+  expect [100.0, 300.0, 500.0].sum(y => lightness(tab, -250.0, y)) < 3 * 90
+  expect tower.rooms.all(room => lightness(tab, room.area.left + 5.0, room.area.top + 3.0) > 230)
+
+  // A click pours one drop. Its room is then 74% bright, so 20% ink lies over paper of 253.
+  tab.click("Night")
+  click_at(tab, 270.0, 380.0)
+  wait(200ms)
+  expect tab.texts(css(".score")) == ["26 of 27 rooms lit"]
+  expect drops(tab, "Wet ink") == 1 and drops(tab, "Night sky") == 4662
+  expect 202 <= lightness(tab, 213.0, 331.0) <= 206
+
+  tab.click("Lamp")
+  click_at(tab, 270.0, 395.0)
+  expect becomes_true(5s, () => drops(tab, "Embers and soot") == 1)
+}
+
+test "nothing that's pressed at random breaks the page" {
+  set_time_limit(120s)
+  tab = open_tower()
+  tab.run_random_steps(30)
+  expect tab.title() == "Mopping Up the Dark"
 }

@@ -1,0 +1,83 @@
+import test_tabs { BrowserTab, css, wait }
+import ./helpers { click_at, drops, lightness, open_tower, point }
+
+with test_tabs
+
+test "a single click of soap makes gray foam where it was aimed" {
+  tab = open_tower()
+  tab.click("Soap")
+  click_at(tab, 312.0, 365.0)
+  wait(500ms)
+  expect drops(tab, "Foam") > 0
+  expect [350.0, 355.0, 360.0].any(y => 100 < lightness(tab, 312.0, y) < 200)
+}
+
+test "wax shows in the ledger, which still adds up" {
+  tab = open_tower()
+  tab.click("Wax")
+  click_at(tab, 60.0, 660.0)
+  wait(300ms)
+  expect drops(tab, "Waxed down") > 0 and drops(tab, "Foam") == 0
+  rows = tab.texts(css(".ledger dt"))
+  expect rows[..7].sum(row => drops(tab, row)) == 4663 and drops(tab, "Drops of dark") == 4663
+}
+
+// Slides the pointer over fresh ink, and says whether that made more foam.
+fn is_pouring_soap(tab: BrowserTab) -> Bool {
+  before = drops(tab, "Foam")
+  point(tab, 280.0, 500.0)
+  wait(300ms)
+  drops(tab, "Foam") > before
+}
+
+test "pouring follows a drag, and stops when the button is let go, even over the tray" {
+  tab = open_tower()
+  tab.click("Soap")
+  point(tab, -200.0, 0.0)
+  tab.pointer_down()
+  point(tab, 730.0, 400.0)
+  is_held = each(true, false)
+  if not is_held { tab.pointer_up() }
+  expect is_pouring_soap(tab) == is_held
+}
+
+test "lifting an earlier finger doesn't stop a later one from pouring" {
+  tab = open_tower()
+  tab.click("Soap")
+  tab.finger_down(css("canvas"), 100.0, 100.0)
+  tab.finger_down(css("canvas"), 150.0, 100.0, finger: 2)
+  tab.finger_up()
+  tab.finger_move(css("canvas"), 620.0, 640.0, finger: 2)
+  wait(300ms)
+  expect drops(tab, "Foam") > 0
+}
+
+test "a press on a window opens it without pouring, and a second shuts it" {
+  tab = open_tower()
+  all_shut = "The dark has nowhere to go. Press a red window to let it out."
+  tab.click("Soap")
+  click_at(tab, 10.0, 528.0)
+  wait(500ms)
+  expect drops(tab, "Night sky") > 0 and drops(tab, "Foam") == 0 and not tab.is_visible(all_shut)
+  click_at(tab, 10.0, 528.0)
+  expect tab.is_visible(all_shut)
+}
+
+test "on a phone, everything fits and a finger can open a window" {
+  tab = open_tower()
+  (width, height) = each((390, 800), (320, 568), (844, 390))
+  tab.resize(width, height)
+  wait(200ms)
+  expect not tab.overflows_horizontally(css("html"))
+  last_button = tab.bounding_box("Start over")
+  expect last_button.y + last_button.height <= F64(height)
+
+  // The lobby's west window is 252 units from the middle, and 62 from the bottom.
+  stage = tab.bounding_box(css("canvas"))
+  scale = min(stage.width / 600.0, stage.height / 892.0)
+  tab.finger_down(css("canvas"), stage.width / 2.0 - 252.0 * scale, stage.height - 62.0 * scale)
+  tab.finger_up()
+  wait(300ms)
+  tab.resize(1200, 892)
+  expect drops(tab, "Night sky") > 0
+}
