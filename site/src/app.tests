@@ -38,6 +38,10 @@ fn work_until_spotless(tab: BrowserTab) {
   wait(200ms)
 }
 
+fn horizon_lightness(tab: BrowserTab) -> Int {
+  [-320.0, -250.0, -180.0, 690.0, 760.0, 830.0].sum(x => lightness(tab, x, 690.0)) / 6
+}
+
 // These steps share one test, since it takes a whole game to get to them.
 test "a spotless tower shines against the night, until some is poured back and burned" {
   set_time_limit(15m)
@@ -61,6 +65,17 @@ test "a spotless tower shines against the night, until some is poured back and b
   tab.click("Lamp")
   click_at(tab, 270.0, 395.0)
   expect becomes_true(5s, () => drops(tab, "Embers and soot") == 1)
+
+  // The strokes that were painted last are the first to go, so the horizon pales.
+  horizon = horizon_lightness(tab)
+  tab.click("Shut all windows")
+  tab.click("Night")
+  point(tab, 270.0, 380.0)
+  tab.pointer_down()
+  wait(8s)
+  tab.pointer_up()
+  wait(3s)
+  expect horizon_lightness(tab) > horizon + 15
 }
 
 test "nothing that's pressed at random breaks the page" {

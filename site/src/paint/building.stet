@@ -41,7 +41,7 @@ fn paint_shafts(pen: Pen) {
   edges = [(tower.stairs_left, tower.stairs_right), (tower.shaft_left, tower.shaft_right)]
   for (left, right) in edges {
     shaft = Area { left, top: tile_size, right, bottom: tower.floor_y(0) }
-    pen.fill_style = brush.ink_wash(0.16)
+    pen.fill_style = brush.ink_wash(0.1)
     brush.cover(pen, shaft)
     pen.fill_style = brush.ink_wash(0.6)
     brush.outline(pen, shaft, 1.2)

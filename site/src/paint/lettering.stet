@@ -43,3 +43,18 @@ pub fn paint_invitation(pen: Pen, view: Area) {
   pen.text_align = :center
   pen.fill_text("Open a window", tip.x - 135.0, tip.y - 56.0)
 }
+
+// A finished ink painting gets a red seal.
+pub fn paint_seal(pen: Pen, view: Area) {
+  pen.save()
+  pen.translate(max(view.left + 76.0, -170.0), view.top + 36.0 + view.width() / 16.0)
+  pen.rotate(-0.09)
+  brush.panel(pen, brush.area(-46.0, -42.0, 92.0, 84.0), brush.vermilion)
+  pen.fill_style = brush.white
+  brush.outline(pen, brush.area(-40.0, -36.0, 80.0, 72.0), 2.0)
+  pen.font = "bold 25px {typeface}"
+  pen.text_align = :center
+  pen.fill_text("SPOT", 0, -6, max_width: 68)
+  pen.fill_text("LESS", 0, 23, max_width: 68)
+  pen.restore()
+}

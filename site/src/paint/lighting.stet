@@ -53,3 +53,12 @@ pub fn paint_beams(pen: Pen, brightness: [Int]) {
     pen.fill(brush.ribbon([pane, far_end], [32.0, 110.0]))
   }
 }
+
+// A spotless tower has a halo, and a beacon on its spire.
+pub fn paint_halo(pen: Pen) {
+  middle = tower.width / 2.0
+  for (y, radius, strength) in [(-20.0, 190.0, 0.6), (-132.0, 40.0, 1.0)] {
+    pen.fill_style = brush.glow(pen, middle, y, radius, strength)
+    brush.dot(pen, middle, y, radius)
+  }
+}

@@ -60,6 +60,7 @@ pub fn Scene.has_size(self, width: Int, height: Int) -> Bool {
 
 pub fn Scene.paint(edit self, world: World, brightness: [Int]) {
   @paint_sky(world.darkness.sky)
+  if world.darkness.drops.is_empty() { lighting.paint_halo(@pen) }
   lighting.paint_beams(@pen, brightness)
   @lay(@back)
   lighting.paint_rooms(@pen, brightness)
@@ -78,6 +79,7 @@ pub fn Scene.paint(edit self, world: World, brightness: [Int]) {
 
 fn Scene.paint_words(self, world: World) {
   if world.darkness.sky.darkness() == 0 { lettering.paint_invitation(@pen, @view) }
+  if world.darkness.drops.is_empty() { lettering.paint_seal(@pen, @view) }
   for remark in world.remarks {
     lettering.paint_speech(@pen, world.people[remark.speaker], remark.words, @view)
   }

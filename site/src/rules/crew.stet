@@ -35,8 +35,10 @@ pub fn advance(edit crew: [Person], edit drops: [Drop], edit dice: Dice) {
       crew[number].post = rota.next_post(crew, number, survey, edit dice)
     }
 
+    can_celebrate = drops.is_empty() and has_space_to_jump(crew, number)
     edit person = crew[number]
     person.carry_on()
+    if person.activity == :walking and can_celebrate { person.begin(:cheering) }
     if person.activity == :walking { choose_course(edit person, drops, survey) }
     nearby = survey.on(person.floor()).filter(index => (drops[index].x - person.x).abs() < 30.0)
     carried = survey.carried_by(number, drops)
@@ -55,8 +57,14 @@ fn is_between_jobs(person: Person) -> Bool {
   person.activity is :heaving | :admiring | :rising and person.activity.lasts == person.ticks + 1
 }
 
+// They all finish at the same puddle, so each walks on until they're clear of those before them.
+fn has_space_to_jump(crew: [Person], number: Int) -> Bool {
+  person = crew[number]
+  crew[..number].all(other => other.floor() != person.floor() or (other.x - person.x).abs() > 34.0)
+}
+
 fn choose_course(edit person: Person, drops: [Drop], survey: Survey) {
-  if drops.is_empty() { return person.begin(:cheering) }
+  if drops.is_empty() { return }
   if person.floor() != person.post { return rota.head_for_post(edit person) }
   if person.role == :supervisor { return }
 

@@ -19,3 +19,11 @@ test "the supervisor does no mopping" {
   staging.run(edit world, 5)
   expect ink_on(world, 3) == 3
 }
+
+test "people who finish together spread out to cheer" {
+  var world = staging.deserted([])
+  world.people = List.filled(3, Person(:cleaner, 0, 100.0))
+  staging.run(edit world, 10)
+  expect world.people.all(person => person.activity == :cheering)
+  expect world.people[1].x > 130.0 and world.people[2].x > world.people[1].x + 30.0
+}
