@@ -12,6 +12,10 @@ import ./wax
 const mopping_speed = 0.45
 const hurrying_speed = 0.9
 
+// The first is for each tick in neat ink, and the second for each leap over the lift shaft.
+const chance_of_slipping = 0.0012
+const chance_of_falling_short = 0.08
+
 // This is the tick of a heave at which the mop comes up.
 pub const heave_tick = 18
 
@@ -84,7 +88,9 @@ fn press_on(edit person: Person, edit drops: [Drop], nearby: [Int], edit dice: D
   }
 
   if nearby.first_where(index => person.is_standing_in(drops[index])) is some(underfoot) {
-    if dice.chance(0.002 + 0.01 * drops[underfoot].thinness) { return person.skid(1.5) }
+    if dice.chance(chance_of_slipping * (1.0 + 8.0 * drops[underfoot].thinness)) {
+      return person.skid(1.5)
+    }
   }
 
   step_forward(edit person, edit dice)
@@ -96,7 +102,7 @@ fn step_forward(edit person: Person, edit dice: Dice) {
     person.turn_round()
     person.begin(:admiring)
   } else if person.is_at_shaft() {
-    falls_short = dice.chance(0.15)
+    falls_short = dice.chance(chance_of_falling_short)
     person.launch(:leaping, person.facing * (if falls_short { 0.7 } else { 1.6 }), -2.6)
   } else {
     person.walk(if person.floor() == person.post { mopping_speed } else { hurrying_speed })

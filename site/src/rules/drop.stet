@@ -27,6 +27,7 @@ const top_speed = 4.5
 // `age` counts the ticks in this form. `thinness` is 0 for neat ink and 1 for the most watery.
 // `crowding` is 0 for a drop that's alone, and about 1 for one inside a pool. `wearer` is the
 // number of the person who last picked it up. `quirk`, from 0 to 1, makes drops differ a little.
+// A drop `is_buried` if there's another just above it.
 pub type Drop {
   pub readonly x: F64,
   pub readonly y: F64,

@@ -34,7 +34,7 @@ const top_speed = 7.0
 
 // `x` and `y` are where the feet are, and `facing` is 1 for east or -1 for west. `ticks` is how
 // long this activity has gone on. `stride` is the distance walked, which swings the legs. `post` is
-// the floor that they mean to be on.
+// the floor that they mean to be on, and `scrubbing_y` is the height of the last stain they met.
 pub data Person {
   role: Role,
   post: Floor,
