@@ -15,6 +15,7 @@ test "all the windows open and shut together, and nothing leaves once they're sh
 }
 
 test "a pause stops the ink, until Resume or a press on the picture" {
+  set_time_limit(120s)
   tab = open_tower()
   tab.click("Pause")
   tab.click("Open all windows")

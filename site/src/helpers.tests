@@ -34,3 +34,8 @@ pub fn drops(tab: BrowserTab, heading: Str) -> Int {
   row = tab.texts(css(".ledger dt")).find(heading) else panic("the ledger has no such heading")
   tab.texts(css(".ledger dd"))[row].replace(",", "").to_int() else panic("that isn't a number")
 }
+
+pub fn is_red(tab: BrowserTab, x: F64, y: F64) -> Bool {
+  color = tab.color_at(css("canvas"), x + 344.0, y + 142.0)
+  color.r > color.g + 100
+}

@@ -1,5 +1,5 @@
 import test_tabs { BrowserTab, css, wait }
-import ./helpers { click_at, drops, lightness, open_tower, point }
+import ./helpers { click_at, drops, is_red, lightness, open_tower, point }
 
 with test_tabs
 
@@ -80,4 +80,22 @@ test "on a phone, everything fits and a finger can open a window" {
   wait(300ms)
   tab.resize(1200, 892)
   expect drops(tab, "Night sky") > 0
+}
+
+// Looks along a line for a cleaner's red cap.
+fn find_cap(tab: BrowserTab, left: F64, y: F64) -> F64? {
+  List.filled_by(24, step => left + 3.0 * F64(step)).first_where(x => is_red(tab, x, y))
+}
+
+test "the glove lifts the lobby's cleaner to where the pointer is" {
+  tab = open_tower()
+  tab.click("Glove")
+  cap = find_cap(tab, 215.0, 682.0) else panic("there's no cleaner in the lobby")
+  expect find_cap(tab, 215.0, 254.0) is none
+
+  point(tab, cap, 700.0)
+  tab.pointer_down()
+  point(tab, 245.0, 260.0)
+  wait(600ms)
+  expect find_cap(tab, 215.0, 682.0) is none and find_cap(tab, 215.0, 254.0) is not none
 }
