@@ -43,6 +43,8 @@ pub type Drop {
 }
   // Ink is never lost inside a wall or outside the tower, where nobody could mop it.
   claim has_space(@x, @y)
+  // A stain stays put until it's scrubbed, and nobody can stand in the lift shaft to do that.
+  claim if @form == :dried { not tower.is_over_shaft(@x, @y) }
 
 fn has_space(x: F64, y: F64) -> Bool { tower.tile_at(x, y) is :air | :grille }
 
@@ -51,8 +53,9 @@ pub fn Drop.at(x: F64, y: F64, quirk: F64 = 0.5) -> Drop? {
   if has_space(x, y) { Drop { x, y, quirk } } else { none }
 }
 
+// The lift shaft has nothing for ink to dry on, so what would be a stain there drips instead.
 pub fn Drop.become(edit self, form: Form) {
-  @form = form
+  @form = if form == :dried and tower.is_over_shaft(@x, @y) { :wet } else { form }
   @age = 0
 }
 
@@ -75,9 +78,9 @@ pub fn Drop.is_within(self, reach: F64, x: F64, y: F64) -> Bool {
 
 pub fn Drop.tile_below(self) -> tower.Tile { tower.tile_at(@x, @y + radius + 2.0) }
 
-// Puts the drop at that point, unless something solid is there.
+// Puts the drop at that point, unless it's a stain or something solid is there.
 pub fn Drop.carry_to(edit self, x: F64, y: F64) {
-  if has_space(x, y) {
+  if @form != :dried and has_space(x, y) {
     @x = x
     @y = y
   }

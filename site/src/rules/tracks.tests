@@ -18,3 +18,17 @@ test "the last drop in the tower doesn't stay on a cleaner's shoes" {
   staging.run(edit world, 30)
   expect world.darkness.drops.is_empty()
 }
+
+// A heel is 4 units behind the feet, so it hangs over the edge here.
+test "a footprint at the edge of the lift shaft isn't left hanging in it" {
+  (x, facing) = each((377.5, 1.0), (334.5, -1.0))
+  var world = staffed(puddle(7, x, 1, 1, form: :on_shoes), :cleaner, 7, x)
+  world.people[0].facing = facing
+
+  // Someone who's posted here stops to admire the floor, and anyone else walks on and treads.
+  world.people[0].post = each(7, 6)
+  world.people[0].ticks = 23
+  world.windows.set_all(true)
+  staging.run(edit world, 600)
+  expect world.darkness.drops.is_empty()
+}
