@@ -27,3 +27,40 @@ test "people who finish together spread out to cheer" {
   expect world.people.all(person => person.activity == :cheering)
   expect world.people[1].x > 130.0 and world.people[2].x > world.people[1].x + 30.0
 }
+
+fn is_thrown_out(drop: Drop, seed: Int) -> Bool {
+  var world = staffed([drop], :cleaner, tower.floor_at(drop.y), 250.0)
+  world.dice = Dice(seed)
+  world.windows.set_all(true)
+  staging.finishes_within(edit world, 600)
+}
+
+// The stains are on the tiles' edges, so they're flush with each wall, step, vent and shaft.
+test "one cleaner can throw out a last stain from anywhere along any floor" {
+  set_time_limit(300s)
+  var stranded = List<(F64, F64)>(), tried = 0
+  for floor in tower.floors {
+    for column in 0..tower.columns {
+      // That's on the boards, high on the wall, and inside the slab above.
+      for height in [3.0, 60.0, 76.0] {
+        var stain = Drop.at(F64(column) * 8.0, tower.floor_y(floor) - height) else continue
+        stain.become(:dried)
+        tried += 1
+        if not is_thrown_out(stain, tried) { stranded.push((stain.x, stain.y)) }
+      }
+    }
+  }
+
+  expect stranded.is_empty() and tried > 1000
+}
+
+test "one cleaner can throw out a last drop of any form" (seed: Int) {
+  set_time_limit(120s)
+  var dice = Dice(seed)
+  for form in drop.Form.all {
+    (x, y) = (dice.between(0.0, tower.width), dice.between(0.0, tower.height))
+    var last = Drop.at(x, y, quirk: dice.roll()) else continue
+    last.become(form)
+    expect is_thrown_out(last, seed)
+  }
+}

@@ -23,6 +23,9 @@ const evaporation = 0.0003
 // An open window draws liquid toward it from this far away.
 const suction_reach = 30.0
 
+// It's weaker than gravity. If they were equal, a drop could hover under a skylight for good.
+const suction: F64 = 0.9 * gravity
+
 // Lets each drop push on its neighbors.
 pub fn jostle(edit drops: [Drop]) {
   pairs = neighbors.pairs(drops)
@@ -77,7 +80,7 @@ pub fn run(edit drop: Drop, windows: Windows) {
   }
 
   drop.thinness = max(drop.thinness - evaporation, 0.0)
-  draw_to_window(edit drop, windows, suction_reach, 0.1)
+  draw_to_window(edit drop, windows, suction_reach, suction)
   drop.glide()
 }
 

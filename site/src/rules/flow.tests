@@ -28,3 +28,12 @@ test "deep ink spills from an open window" {
   staging.run(edit world, 3)
   expect world.darkness.drops.size < 16 * 8 - 10
 }
+
+// Soot gathers right under a shut skylight, and settles there. Scrubbing leaves it wet and at rest.
+test "a drop at rest under an open skylight doesn't hover there" {
+  drop = Drop.at(each(80.0, 432.0), each(16.5, 23.5), quirk: each(0.002, 0.5))
+    else panic("there's space under a skylight")
+  var world = staging.staffed([drop], :cleaner, 8, 250.0)
+  world.windows.set_all(true)
+  expect staging.finishes_within(edit world, 600)
+}

@@ -41,6 +41,16 @@ pub fn run(edit world: World, seconds: Int) {
   for _ in 0..seconds * 60 { world.advance() }
 }
 
+// Runs until the tower has no ink left, or the time is up.
+pub fn finishes_within(edit world: World, seconds: Int) -> Bool {
+  for _ in 0..seconds {
+    run(edit world, 1)
+    if world.darkness.drops.is_empty() { return true }
+  }
+
+  false
+}
+
 pub fn hold(edit world: World, tool: Tool, x: F64, y: F64, seconds: Int) {
   world.press(tool, x, y)
   run(edit world, seconds)

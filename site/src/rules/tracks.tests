@@ -29,6 +29,5 @@ test "a footprint at the edge of the lift shaft isn't left hanging in it" {
   world.people[0].post = each(7, 6)
   world.people[0].ticks = 23
   world.windows.set_all(true)
-  staging.run(edit world, 600)
-  expect world.darkness.drops.is_empty()
+  expect staging.finishes_within(edit world, 600)
 }
