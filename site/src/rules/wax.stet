@@ -13,7 +13,7 @@ pub fn thicken(edit drop: Drop) {
 // Wax lets go by itself in the end, so it can't leave ink where no mop reaches.
 pub fn wear_off(edit drop: Drop) {
   drop.stop()
-  if drop.seconds() > 30.0 + 15.0 * drop.quirk { drop.become(:wet) }
+  if drop.seconds() > 30.0 + 14.0 * drop.quirk { drop.become(:wet) }
 }
 
 // `nearby` and `carried` hold indexes of drops, and `wearer` is the person's number.
@@ -29,7 +29,10 @@ pub fn stick_to(
     drops[index].form is :tacky | :glued and drops[index].is_within(15.0, person.x, person.y - 14.0)
   }) else return
 
+  // The wax is no fresher for having been picked up.
+  age = drops[touched].age
   drops[touched].become(:on_clothes)
+  drops[touched].age = age
   drops[touched].wearer = wearer
   if person.activity.can_trip { person.begin(:stuck) }
 }

@@ -26,3 +26,19 @@ test "a supervisor who's glued down pulls free, and takes the ink with him" {
   expect supervisor.activity == :walking and supervisor.x > 280.0
   expect world.darkness.drops[0].is_within(20.0, supervisor.x, supervisor.y - 20.0)
 }
+
+test "wax wears off within 45 seconds, even if it's picked up on someone's clothes near the end" {
+  var drop = Drop.at(250.0, 716.5, quirk: each(0.0, 0.999)) else panic("there's space in the lobby")
+  drop.become(:tacky)
+  var world = deserted([drop])
+  staging.run(edit world, 28)
+  expect count(world, :glued) == 1
+
+  is_picked_up = each(false, true)
+  if is_picked_up { world.people.push(Person(:supervisor, 0, 250.0)) }
+  staging.run(edit world, 1)
+  expect count(world, if is_picked_up { :on_clothes } else { :glued }) == 1
+
+  staging.run(edit world, 16)
+  expect count(world, :glued) + count(world, :on_clothes) == 0
+}
