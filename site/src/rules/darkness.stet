@@ -41,10 +41,21 @@ pub fn Darkness.stir(edit self, change: fn(edit [Drop])) {
   change(edit @drops)
 }
 
+// A drop can't go out unless it's loose and the window that it's at is open.
+pub spec fn may_leave(drop: Drop, windows: Windows) -> Bool {
+  drop.form is :wet | :tacky | :foam | :soot and windows.is_open_at(drop.x, drop.y)
+}
+
 // Moves the sky on by a tick, and sends it each drop that has reached an open window.
 pub fn Darkness.spill(edit self, windows: Windows) {
   claim @drops.size <= old @drops.size
   claim if not windows.is_open.has(true) { @drops.size == old @drops.size }
+
+  // Every other drop is still here, just as it was.
+  claim is_permutation(
+    @drops.filter(drop => not may_leave(drop, windows)),
+    (old @drops).filter(drop => not may_leave(drop, windows)),
+  )
 
   @sky.advance()
   for index in reverse 0..@drops.size {

@@ -35,3 +35,22 @@ test "a blank sky has nothing to pour back" {
   darkness.pour_back(250.0, 680.0, edit dice)
   expect darkness.drops.size == total
 }
+
+test "each window lets out the ink that's at it, and none that's at a shut one" {
+  at_windows = tower.openings.filter_map(opening => {
+    (area, facing) = (opening.area, opening.facing)
+    Drop.at(area.middle_x() - 8.0 * facing.x, area.middle_y() - 8.0 * facing.y)
+  })
+
+  window = each(0..20)
+  var darkness = Darkness(at_windows), windows = Windows()
+  form = each(drop.Form.wet, drop.Form.tacky, drop.Form.foam, drop.Form.soot)
+  darkness.stir((edit drops) => drops[window].become(form))
+  windows.toggle(window)
+  darkness.spill(windows)
+  leaver = at_windows[window]
+  expect darkness.drops.size == 19
+  expect not darkness.drops.any(other => other.is_within(1.0, leaver.x, leaver.y))
+  expect darkness.sky.wisps.map(wisp => (wisp.x, wisp.y, wisp.facing))
+    == [(leaver.x, leaver.y, tower.openings[window].facing)]
+}

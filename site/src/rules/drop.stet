@@ -76,6 +76,10 @@ pub fn Drop.is_within(self, reach: F64, x: F64, y: F64) -> Bool {
   (@x - x) * (@x - x) + (@y - y) * (@y - y) < reach * reach
 }
 
+pub spec fn Drop.is_where(self, other: Drop) -> Bool {
+  identical(@x, other.x) and identical(@y, other.y)
+}
+
 pub fn Drop.tile_below(self) -> tower.Tile { tower.tile_at(@x, @y + radius + 2.0) }
 
 // Puts the drop at that point, unless it's a stain or something solid is there.

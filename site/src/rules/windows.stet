@@ -12,13 +12,17 @@ pub fn Windows.toggle(edit self, window: Int) { @is_open[window] = not @is_open[
 pub fn Windows.set_all(edit self, is_open: Bool) { @is_open.fill(is_open) }
 pub fn Windows.open_count(self) -> Int { @is_open.count(is_open => is_open) }
 
+// Whether a point is within 6 units of an open window, which is less than a tile. The figure is
+// written out so that the claims don't loosen if `exit_reach` grows.
+pub spec fn Windows.is_open_at(self, x: F64, y: F64) -> Bool {
+  any window in 0..window_count {
+    @is_open[window] and tower.openings[window].area.grown(6.0).has(x, y)
+  }
+}
+
 // The way out, if the drop is at an open window.
 pub fn Windows.exit_for(self, drop: Drop) -> Facing? {
-  claim if result is not none {
-    any window in 0..window_count {
-      @is_open[window] and tower.openings[window].area.grown(exit_reach).has(drop.x, drop.y)
-    }
-  }
+  claim if result is not none { @is_open_at(drop.x, drop.y) }
 
   nearest = tower.nearest_window(drop.x, drop.y)
   if not @is_open[nearest] { return none }

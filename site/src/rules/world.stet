@@ -13,6 +13,7 @@ import ./lift { Lift }
 import ./person { Person }
 import ./props { Prop }
 import ./supplies { Splash }
+import ./tower
 import ./tracks
 import ./wax
 import ./windows { Windows }
@@ -36,6 +37,17 @@ pub fn World.new(seed: Int) -> World {
 
 // A press on a window opens or shuts it, whatever the tool.
 pub fn World.press(edit self, tool: Tool, x: F64, y: F64) {
+  // A press takes no ink out and moves none. With Night, it may bring one drop back.
+  claim @darkness.drops.size >= old @darkness.drops.size
+  claim @darkness.drops.size <= old @darkness.drops.size + (if tool == :night { 1 } else { 0 })
+  claim every index, was in old @darkness.drops { @darkness.drops[index].is_where(was) }
+
+  // It swings the window that it's on, and no other.
+  claim every window in 0..tower.window_count {
+    (@windows.is_open[window] != old @windows.is_open[window])
+      == (windows.pressed_at(x, y) == some(window))
+  }
+
   @release()
   if windows.pressed_at(x, y) is some(window) { return @windows.toggle(window) }
   var pressed = Hand { tool, x, y }
@@ -48,10 +60,14 @@ pub fn World.press(edit self, tool: Tool, x: F64, y: F64) {
 }
 
 pub fn World.move_hand(edit self, x: F64, y: F64) {
+  claim identical(self, World { ..old self, hand: @hand })
+
   if edit @hand is some(held) { held.move_to(x, y) }
 }
 
 pub fn World.release(edit self) {
+  claim identical(self, World { ..old self, hand: none, people: @people })
+
   if @hand.take() is some(held) { held.let_go(edit @people) }
 }
 
