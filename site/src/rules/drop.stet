@@ -80,6 +80,16 @@ pub spec fn Drop.is_where(self, other: Drop) -> Bool {
   identical(@x, other.x) and identical(@y, other.y)
 }
 
+// A step is less than a wall is thick.
+pub spec fn Drop.is_a_step_from(self, other: Drop) -> Bool {
+  (@x - other.x).abs() <= 5.0 and (@y - other.y).abs() <= 5.0
+}
+
+// Only ink that someone is wearing can go further than a step in a tick.
+pub spec fn Drop.could_follow(self, earlier: Drop) -> Bool {
+  @form is :on_shoes | :on_clothes or @is_a_step_from(earlier)
+}
+
 pub fn Drop.tile_below(self) -> tower.Tile { tower.tile_at(@x, @y + radius + 2.0) }
 
 // Puts the drop at that point, unless it's a stain or something solid is there.
@@ -93,10 +103,21 @@ pub fn Drop.carry_to(edit self, x: F64, y: F64) {
 // Moves by one tick's speed. Each direction is tried by itself, so that a drop slides along what
 // it hits.
 pub fn Drop.glide(edit self) {
+  claim @is_a_step_from(old self)
+
   @vx = @vx.clamp(-top_speed, top_speed)
   @vy = @vy.clamp(-top_speed, top_speed)
+  proof steps_are_short(@x, @vx)
+  proof steps_are_short(@y, @vy)
   if @can_reach(@x + leading_edge(@vx), @y) { @carry_to(@x + @vx, @y) } else { @vx = 0.0 }
   if @can_reach(@x, @y + leading_edge(@vy)) { @carry_to(@x, @y + @vy) } else { @vy = 0.0 }
+}
+
+// Rounding can't lengthen a step by much, at any place in the tower.
+proof fn steps_are_short(place: F64, speed: F64) {
+  require 0.0 <= place <= 1000.0
+  claim (place - place).abs() <= 5.0
+  claim if -top_speed <= speed <= top_speed { (place + speed - place).abs() <= 5.0 }
 }
 
 fn leading_edge(speed: F64) -> F64 {

@@ -22,8 +22,7 @@ pub fn tread(person: Person, wearer: Int, edit drops: [Drop], nearby: [Int], car
 }
 
 pub fn follow(edit drop: Drop, wearer: Person) {
-  drop.carry_to(wearer.x - wearer.facing * 4.0, wearer.y - 3.0)
-
   // Someone who has nowhere left to walk would otherwise keep their room dark for good.
-  if wearer.activity == :admiring { drop.become(:dried) }
+  if wearer.activity == :admiring { return drop.become(:dried) }
+  drop.carry_to(wearer.x - wearer.facing * 4.0, wearer.y - 3.0)
 }

@@ -22,7 +22,8 @@ test "the last drop in the tower doesn't stay on a cleaner's shoes" {
 // A heel is 4 units behind the feet, so it hangs over the edge here.
 test "a footprint at the edge of the lift shaft isn't left hanging in it" {
   (x, facing) = each((377.5, 1.0), (334.5, -1.0))
-  var world = staffed(puddle(7, x, 1, 1, form: :on_shoes), :cleaner, 7, x)
+  ink_x = each(x, x - 4.0 * facing)
+  var world = staffed(puddle(7, ink_x, 1, 1, form: :on_shoes), :cleaner, 7, x)
   world.people[0].facing = facing
 
   // Someone who's posted here stops to admire the floor, and anyone else walks on and treads.

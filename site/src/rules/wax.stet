@@ -39,6 +39,9 @@ pub fn stick_to(
 
 // Each drop has its own place on its wearer, between the ankles and the hat.
 pub fn cling(edit drop: Drop, wearer: Person) {
+  wear_off(edit drop)
+  if drop.form != :on_clothes { return }
+
   height = 4.0 + 32.0 * drop.quirk
   side = (drop.quirk * 97.0).floor_mod(1.0) * 12.0 - 6.0
   if wearer.activity == :sprawled {
@@ -46,6 +49,4 @@ pub fn cling(edit drop: Drop, wearer: Person) {
   } else {
     drop.carry_to(wearer.x + wearer.facing * side, wearer.y - height)
   }
-
-  wear_off(edit drop)
 }

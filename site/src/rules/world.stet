@@ -80,11 +80,32 @@ fn World.use_tool(edit self) {
   }
 }
 
+spec fn is_near_a_way_out(drop: Drop, windows: Windows) -> Bool {
+  any moved: Drop {
+    moved.is_a_step_from(drop) and windows.is_open_at(moved.x, moved.y)
+  }
+}
+
+proof fn far_drops_cannot_leave(before: [Drop], after: [Drop], windows: Windows) {
+  require before.size <= after.size
+  require every index, earlier in before { after[index].could_follow(earlier) }
+  claim after.count(drop => not darkness.may_leave(drop, windows))
+    >= before.count(drop => not is_near_a_way_out(drop, windows))
+
+  if before.size > 0 { far_drops_cannot_leave(before[1..], after[1..], windows) }
+}
+
 pub fn World.advance(edit self) {
   // Darkness gets out only by an open window, and comes back only if the player pours it.
   claim if @darkness.drops.size < old @darkness.drops.size { old @windows.is_open.has(true) }
   claim if @darkness.drops.size > old @darkness.drops.size { old @hand?.tool == some(Tool.night) }
+  claim identical(@windows, old @windows)
 
+  // It loses no more drops than were a step from an open window, whichever others are open.
+  claim @darkness.drops.size
+    >= (old @darkness.drops).count(drop => not is_near_a_way_out(drop, old @windows))
+
+  spec before = @darkness.drops
   @use_tool()
   @lift.advance(edit @dice)
   for edit person in @people {
@@ -92,6 +113,17 @@ pub fn World.advance(edit self) {
     for splash in @splashes { splash.trip(edit person) }
     for edit prop in @props { prop.trip(edit person) }
   }
+
+  @stir()
+  proof far_drops_cannot_leave(before, @darkness.drops, @windows)
+  @darkness.spill(@windows)
+  chatter.advance(edit @remarks, @people, edit @dice)
+}
+
+// All that happens to the ink in a tick, before any of it spills.
+fn World.stir(edit self) {
+  claim @darkness.drops.size == old @darkness.drops.size
+  claim every index, earlier in old @darkness.drops { @darkness.drops[index].could_follow(earlier) }
 
   @darkness.stir((edit drops) => {
     supplies.advance(edit @splashes, edit drops)
@@ -103,12 +135,11 @@ pub fn World.advance(edit self) {
       advance_drop(edit drop, @windows, @lift, @people, edit @dice)
     }
   })
-
-  @darkness.spill(@windows)
-  chatter.advance(edit @remarks, @people, edit @dice)
 }
 
 fn advance_drop(edit drop: Drop, windows: Windows, lift: Lift, people: [Person], edit dice: Dice) {
+  claim drop.could_follow(old drop)
+
   drop.age += 1
   match drop.form {
     :wet => {
