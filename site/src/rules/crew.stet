@@ -33,6 +33,8 @@ pub fn hire(edit dice: Dice) -> List<Person> {
 }
 
 pub fn advance(edit crew: [Person], edit drops: [Drop], edit dice: Dice) {
+  claim every number, earlier in old crew { crew[number].is_recovering_from(earlier) }
+
   survey = Survey(drops)
   for number in 0..crew.size {
     if is_between_jobs(crew[number]) {

@@ -121,8 +121,28 @@ fn Person.put_indoors(edit self, x: F64, y: F64) {
   @x = x.clamp(inside.left + elbow_room, inside.right - elbow_room)
 }
 
+// What a tick has to do for someone who's down: bring this stage nearer to its end, or start the
+// next. The limits are written out, so that they don't grow if `lasts` does.
+pub spec fn Person.is_recovering_from(self, earlier: Person) -> Bool {
+  goes_on = @activity == earlier.activity and @ticks == earlier.ticks + 1
+  has_begun = @ticks == 0
+  match earlier.activity {
+    :stuck => (goes_on and @ticks < 240) or (has_begun and @activity == :tumbling)
+    :skidding => (goes_on and @ticks < 60) or (has_begun and @activity == :tumbling)
+    :tumbling => goes_on or (has_begun and @activity == :sprawled)
+    :sprawled => (goes_on and @ticks < 80) or (has_begun and @activity == :rising)
+    // Someone who has got up can slip or stick again at once.
+    :rising => (goes_on and @ticks < 40)
+      or (has_begun and @activity is not :tumbling | :sprawled | :rising | :dangling)
+    else => true
+  }
+}
+
 // Does the part of a tick that the person has no say in.
 pub fn Person.carry_on(edit self) {
+  claim @is_recovering_from(old self)
+  claim if old @activity == :rising { @activity is :rising | :walking }
+
   @ticks += 1
   if @activity is :leaping | :tumbling { @fly() }
   if @activity == :on_stairs {

@@ -35,8 +35,16 @@ pub fn World.new(seed: Int) -> World {
   World { darkness: Darkness.brim_full(edit dice), people: crew.hire(edit dice), dice }
 }
 
+// Nobody has been lost, added or given another job.
+spec fn World.has_crew_of(self, earlier: World) -> Bool {
+  @people.size == earlier.people.size
+    and (every number, person in earlier.people { @people[number].role == person.role })
+}
+
 // A press on a window opens or shuts it, whatever the tool.
 pub fn World.press(edit self, tool: Tool, x: F64, y: F64) {
+  claim @has_crew_of(old self)
+
   // A press takes no ink out and moves none. With Night, it may bring one drop back.
   claim @darkness.drops.size >= old @darkness.drops.size
   claim @darkness.drops.size <= old @darkness.drops.size + (if tool == :night { 1 } else { 0 })
@@ -67,11 +75,14 @@ pub fn World.move_hand(edit self, x: F64, y: F64) {
 
 pub fn World.release(edit self) {
   claim identical(self, World { ..old self, hand: none, people: @people })
+  claim @has_crew_of(old self)
 
   if @hand.take() is some(held) { held.let_go(edit @people) }
 }
 
 fn World.use_tool(edit self) {
+  claim every number, earlier in old @people { is_not_set_back(@people[number], earlier) }
+
   edit held = @hand else return
   if held.tool.pours is some(supply) { @splashes.push(Splash(supply, held.x, held.y, edit @dice)) }
   if held.tool == :night { @darkness.pour_back(held.x, held.y, edit @dice) }
@@ -105,25 +116,41 @@ pub fn World.advance(edit self) {
   claim @darkness.drops.size
     >= (old @darkness.drops).count(drop => not is_near_a_way_out(drop, old @windows))
 
+  // Everyone who's down is a tick further on, whatever lift, wax or peels are about.
+  claim @has_crew_of(old self)
+  claim every number, earlier in old @people { @people[number].is_recovering_from(earlier) }
+
   spec before = @darkness.drops
   @use_tool()
   @lift.advance(edit @dice)
-  for edit person in @people {
-    @lift.bounce(edit person)
-    for splash in @splashes { splash.trip(edit person) }
-    for edit prop in @props { prop.trip(edit person) }
-  }
-
+  meet_hazards(edit @people, @lift, @splashes, edit @props)
   @stir()
   proof far_drops_cannot_leave(before, @darkness.drops, @windows)
   @darkness.spill(@windows)
   chatter.advance(edit @remarks, @people, edit @dice)
 }
 
-// All that happens to the ink in a tick, before any of it spills.
+// Nothing starts a mishap again for someone who's already having one.
+spec fn is_not_set_back(person: Person, earlier: Person) -> Bool {
+  earlier.activity.can_trip
+    or (person.activity == earlier.activity and person.ticks == earlier.ticks)
+}
+
+fn meet_hazards(edit people: [Person], lift: Lift, splashes: [Splash], edit props: [Prop]) {
+  claim every number, earlier in old people { is_not_set_back(people[number], earlier) }
+
+  for edit person in people {
+    lift.bounce(edit person)
+    for splash in splashes { splash.trip(edit person) }
+    for edit prop in props { prop.trip(edit person) }
+  }
+}
+
+// The crew's work and all else that happens to the ink in a tick, before any of it spills.
 fn World.stir(edit self) {
   claim @darkness.drops.size == old @darkness.drops.size
   claim every index, earlier in old @darkness.drops { @darkness.drops[index].could_follow(earlier) }
+  claim every number, earlier in old @people { @people[number].is_recovering_from(earlier) }
 
   @darkness.stir((edit drops) => {
     supplies.advance(edit @splashes, edit drops)
