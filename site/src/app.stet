@@ -2,8 +2,20 @@ import widgets/dialog
 import widgets/tooltips
 import ./controls { Controls }
 import ./report { Report }
+import ./rules/darkness { Darkness }
+import ./rules/world { World }
+import ./sandbox
 import ./stage { Stage }
 import ./tray { Tray }
+
+// No handler can go round the claims of a tick and of a press to let ink out, bring it in or move
+// it.
+claim never uses Darkness.spill except [World.advance]
+claim never uses Darkness.pour_back except [World.advance, World.press]
+claim never uses Darkness.stir except [World.advance, World.press]
+
+// The tower is refilled only if the player has agreed to it.
+claim before sandbox.start_over() { dialog.confirm returned true }
 
 view Page() {
   <main class="light" on.keydown={controls.press_key(event)}>
