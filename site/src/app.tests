@@ -1,5 +1,5 @@
 import test_tabs { BrowserTab, becomes_true, css, wait }
-import ./helpers { click_at, drops, lightness, open_tower, point, sky_lightness }
+import ./helpers { click_at, color, drops, lightness, open_tower, point, rooms_lit, sky_lightness }
 import ./rules/tower
 
 with test_tabs
@@ -76,6 +76,87 @@ test "a spotless tower shines against the night, until some is poured back and b
   tab.pointer_up()
   wait(3s)
   expect horizon_lightness(tab) > horizon + 15
+}
+
+// The median of some points near a room's walls, since a person or a remark may cover a few.
+fn shade(tab: BrowserTab, room: tower.Room) -> Int {
+  readings = [room.area.left + 4.0, room.area.right - 5.0].flat_map(x => {
+    [3.0, 26.0, 36.0].map(down => lightness(tab, x, room.area.top + down))
+  })
+
+  readings.sorted()[3]
+}
+
+// Ink of 14 lies over paper of 253, as thickly as 78% of the room's missing light.
+fn shade_for(ink: Int) -> F64 { 253.0 - 239.0 * 0.78 * (1.0 - 0.76 * 36.0 / F64(36 + ink)) }
+
+// Lamplight is much redder than it's blue, and neither the night nor paper is.
+fn has_beam(tab: BrowserTab, opening: tower.Opening) -> Bool {
+  (pane, facing) = (opening.area, opening.facing)
+  light = color(tab, pane.middle_x() + 22.0 * facing.x, pane.middle_y() + 22.0 * facing.y)
+  light.r > light.b + 40
+}
+
+// How many drops to pour in each room, from the lobby up. No two dirty rooms get the same.
+const ink_for_rooms: List<Int> = [
+  [0, 11, 22],
+  [5, 16, 1],
+  [19, 8, 0],
+  [2, 13, 21],
+  [10, 0, 6],
+  [17, 3, 14],
+  [7, 20, 9],
+  [15, 4, 18],
+  [0, 12, 23],
+].flat_map(floor => floor)
+
+test "each room is shaded by its own ink, and only a clean one shines out of its window" {
+  set_time_limit(15m)
+  tab = open_tower()
+  work_until_spotless(tab)
+  tab.click("Shut all windows")
+
+  // A click pours one drop, and none can move before the pause, since no time passes.
+  tab.click("Night")
+  for number, room in tower.rooms {
+    point(tab, room.area.middle_x(), room.area.middle_y())
+    for _ in 0..ink_for_rooms[number] {
+      tab.pointer_down()
+      tab.pointer_up()
+    }
+  }
+
+  tab.click("Pause")
+  wait(200ms)
+  tab.screenshot("part-filled")
+  expect drops(tab, "Wet ink") == 276 and tab.texts(css(".score")) == ["4 of 27 rooms lit"]
+  for number, room in tower.rooms {
+    (ink, seen) = (ink_for_rooms[number], shade(tab, room))
+    expect if ink == 0 { seen > 230 } else { F64(seen).is_near(shade_for(ink), 1.5) }
+  }
+
+  // Those are the west windows of floors 0 and 8, the east one of floor 2, and the west skylight.
+  for number, opening in tower.openings {
+    expect has_beam(tab, opening) == [0, 16, 5, 18].has(number)
+  }
+}
+
+test "as the tower drains, the rooms that look lit are as many as the score says" {
+  set_time_limit(15m)
+  tab = open_tower()
+  tab.click("Open all windows")
+  tab.resize(320, 400)
+  for _ in 0..200 {
+    if rooms_lit(tab) >= 6 { break }
+    wait(1s)
+  }
+
+  tab.click("Pause")
+  tab.resize(1200, 892)
+  wait(200ms)
+  tab.screenshot("part-drained")
+  expect 6 <= rooms_lit(tab) < 20
+  expect tower.rooms.count(room => shade(tab, room) > 230) == rooms_lit(tab)
 }
 
 test "nothing that's pressed at random breaks the page" {

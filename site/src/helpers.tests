@@ -1,5 +1,5 @@
 // Steps and readings for page tests, in the tower's own units.
-import test_tabs { BrowserTab, css, open_blank_tab, wait }
+import test_tabs { BrowserTab, TestColor, css, open_blank_tab, wait }
 
 // In a window of this size a unit is one pixel, and the tower's corner is at (344, 142).
 pub fn open_tower() -> BrowserTab {
@@ -11,10 +11,12 @@ pub fn open_tower() -> BrowserTab {
   tab
 }
 
-// How light the canvas is at a point, from 0 to 255.
-pub fn lightness(tab: BrowserTab, x: F64, y: F64) -> Int {
-  tab.color_at(css("canvas"), x + 344.0, y + 142.0).g
+pub fn color(tab: BrowserTab, x: F64, y: F64) -> TestColor {
+  tab.color_at(css("canvas"), x + 344.0, y + 142.0)
 }
+
+// How light the canvas is at a point, from 0 to 255.
+pub fn lightness(tab: BrowserTab, x: F64, y: F64) -> Int { color(tab, x, y).g }
 
 pub fn point(tab: BrowserTab, x: F64, y: F64) { tab.point_at(css("canvas"), x + 344.0, y + 142.0) }
 
@@ -36,6 +38,10 @@ pub fn drops(tab: BrowserTab, heading: Str) -> Int {
 }
 
 pub fn is_red(tab: BrowserTab, x: F64, y: F64) -> Bool {
-  color = tab.color_at(css("canvas"), x + 344.0, y + 142.0)
-  color.r > color.g + 100
+  seen = color(tab, x, y)
+  seen.r > seen.g + 100
+}
+
+pub fn rooms_lit(tab: BrowserTab) -> Int {
+  tab.texts(css(".score strong"))[0].to_int() else panic("that isn't a number")
 }

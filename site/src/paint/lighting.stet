@@ -10,18 +10,27 @@ const deepest_gloom = 0.78
 const beam_length = 150.0
 
 pub fn paint_rooms(pen: Pen, brightness: [Int]) {
-  for number, room in tower.rooms {
-    is_lit = brightness[number] == light.fully_lit
-    if is_lit {
-      pen.fill_style = brush.glow(pen, lamp_x(room), room.area.top + 13.0, 66.0, 0.8)
-    } else {
-      gloom = 1.0 - F64(brightness[number]) / F64(light.fully_lit)
-      pen.fill_style = brush.ink_wash(gloom * deepest_gloom)
-    }
-
-    brush.cover(pen, room.area)
-    paint_ceiling_lamp(pen, room, is_lit)
+  // Each room is painted once, with its own brightness.
+  claim paint_room.calls.size == tower.rooms.size
+  claim before paint_room(_, room, level) {
+    identical(room, tower.rooms[paint_room.calls.size])
+      and level == brightness[paint_room.calls.size]
   }
+
+  for number, room in tower.rooms { paint_room(pen, room, brightness[number]) }
+}
+
+fn paint_room(pen: Pen, room: Room, brightness: Int) {
+  is_lit = brightness == light.fully_lit
+  if is_lit {
+    pen.fill_style = brush.glow(pen, lamp_x(room), room.area.top + 13.0, 66.0, 0.8)
+  } else {
+    gloom = 1.0 - F64(brightness) / F64(light.fully_lit)
+    pen.fill_style = brush.ink_wash(gloom * deepest_gloom)
+  }
+
+  brush.cover(pen, room.area)
+  paint_ceiling_lamp(pen, room, is_lit)
 }
 
 // The lamp hangs clear of the vent.
