@@ -14,6 +14,20 @@ test "every corner of a room belongs to that room" {
   expect tile_at(x, y) == :air
 }
 
+// A room's ink includes what's in the grille over it, so its area is taken up through the slab.
+test "each point that ink can reach is counted in the room that's painted there" {
+  for row in 0..rows {
+    for column in 0..columns {
+      for offset in [0.01, 7.99] {
+        (x, y) = (F64(column) * 8.0 + offset, F64(row) * 8.0 + offset)
+        if tile_at(x, y) is not :air | :grille { continue }
+        expect room_at(x, y)
+          == rooms.find_where(room => Area { ..room.area, top: room.area.top - 8.0 }.has(x, y))
+      }
+    }
+  }
+}
+
 test "the stairwell and the lift shaft aren't rooms" {
   expect room_at(170.0, 300.0) is none
   expect room_at(shaft_middle, 300.0) is none
