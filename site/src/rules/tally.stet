@@ -17,6 +17,17 @@ pub fn Tally.new(dark: Darkness) -> Tally {
   // No drop is left off the list, or counted twice.
   claim result.total() == darkness.total
 
+  // Each heading has the drops that are in its forms.
+  claim result.wet == dark.drops.count(drop => drop.form == :wet)
+  claim result.dried == dark.drops.count(drop => drop.form == :dried)
+  claim result.foam == dark.drops.count(drop => drop.form == :foam)
+  claim result.soot == dark.drops.count(drop => drop.form is :smoldering | :soot)
+  claim result.waxed == dark.drops.count(drop => drop.form is :tacky | :glued)
+  claim result.on_staff == dark.drops.count(drop => drop.form is :on_shoes | :on_clothes)
+
+  // The page says "Spotless" by this test.
+  claim (result.sky == result.total()) == dark.drops.is_empty()
+
   var tally = Tally { sky: dark.sky.darkness() }
   for counted, drop in dark.drops {
     invariant tally.total() == dark.sky.darkness() + counted
