@@ -64,3 +64,16 @@ test "one cleaner can throw out a last drop of any form" (seed: Int) {
     expect is_thrown_out(last, seed)
   }
 }
+
+test "someone who wades through ink skids on it sooner or later" {
+  var world = staffed(puddle(0, 12.0, 60, 2), each(person.Role.all), 0, 250.0), has_skidded = false
+
+  // The mop clears most of a cleaner's way, so they slip only every few minutes.
+  for _ in 0..30 * 60 * 60 {
+    world.advance()
+    has_skidded = world.people[0].activity == :skidding
+    if has_skidded { break }
+  }
+
+  expect has_skidded
+}

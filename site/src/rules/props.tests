@@ -31,3 +31,9 @@ test "a long press drops one lamp, and many presses don't pile them up for ever"
   for _ in 0..100 { world.press(:lamp, 250.0, 700.0) }
   expect world.props.size == 16
 }
+
+test "a lamp dries a shallow puddle, and then burns it" {
+  var world = deserted(puddle(1, 240.0, 4, 1))
+  hold(edit world, :lamp, 250.0, 620.0, 7)
+  expect count(world, :soot) == 4
+}

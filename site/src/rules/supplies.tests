@@ -34,3 +34,19 @@ test "soap on a bare floor sends a cleaner flying" {
   hold(edit world, :soap, 250.0, 710.0, 1)
   expect world.people[0].activity == :tumbling
 }
+
+test "a splash changes just the forms of ink that it should, and keeps the drop" {
+  (supply, form) = (each(Supply.all), each(Form.all))
+  var drops = puddle(0, 250.0, 1, 1, form: form)
+  var splashes: List<Splash> = [Splash { supply, x: 250.0, y: 712.0, vx: 0.0, vy: 0.0 }]
+  advance(edit splashes, edit drops)
+  expected = match supply {
+    :water => Form.wet
+    :soap if form is :wet | :dried => Form.foam
+    :wax if form == :dried => Form.glued
+    :wax if form is :wet | :foam | :soot => Form.tacky
+    else => form
+  }
+
+  expect drops.map(drop => drop.form) == [expected]
+}

@@ -42,3 +42,11 @@ test "wax wears off within 45 seconds, even if it's picked up on someone's cloth
   staging.run(edit world, 16)
   expect count(world, :glued) + count(world, :on_clothes) == 0
 }
+
+test "waxed ink dams a puddle" {
+  has_dam = each(true, false)
+  dam = puddle(0, 60.0, if has_dam { 3 } else { 0 }, 6, form: :glued)
+  var world = deserted(puddle(0, 12.0, 5, 3) + dam)
+  staging.run(edit world, 10)
+  expect world.darkness.drops.any(drop => drop.x > 85.0) == not has_dam
+}
