@@ -37,3 +37,12 @@ test "a lamp dries a shallow puddle, and then burns it" {
   hold(edit world, :lamp, 250.0, 620.0, 7)
   expect count(world, :soot) == 4
 }
+
+test "a lamp burns the stains that soot has left on the ceiling" {
+  var world = deserted(puddle(8, 400.0, 3, 1, form: :soot))
+  staging.run(edit world, 30)
+  expect world.darkness.drops.all(drop => drop.form == :dried and drop.y < 12.0)
+
+  hold(edit world, :lamp, 432.0, 80.0, 7)
+  expect count(world, :soot) == 3
+}
