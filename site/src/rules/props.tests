@@ -46,3 +46,22 @@ test "a lamp burns the stains that soot has left on the ceiling" {
   hold(edit world, :lamp, 432.0, 80.0, 7)
   expect count(world, :soot) == 3
 }
+
+test "a lamp that's dropped on or under a stain burns it, wherever the stain is" (seed: Int) {
+  var dice = Dice(seed)
+  for floor in tower.floors {
+    (x, boards) = (dice.between(0.0, tower.width), tower.floor_y(floor))
+    var stain = Drop.at(x, boards - dice.between(0.0, tower.floor_height)) else continue
+    stain.become(:dried)
+
+    // The lift shaft can't have one.
+    if stain.form != :dried { continue }
+    var world = deserted([stain], seed: seed)
+    world.press(:lamp, x, dice.between(stain.y, boards))
+
+    // A press that hits a window drops nothing.
+    if world.props.is_empty() { continue }
+    staging.run(edit world, 10)
+    expect world.darkness.drops[0].form is :smoldering | :soot
+  }
+}
