@@ -11,13 +11,18 @@ pub const ticks_to_burn = 130
 // A hot bulb dries the wet ink that lies around it, and sets light to what's dry.
 pub fn heat(edit drops: [Drop], x: F64, y: F64, edit dice: Dice) {
   for index in 0..drops.size {
-    if not is_exposed(drops[index], heat_reach, x, y) or not dice.chance(0.03) { continue }
+    if not is_heated(drops[index], x, y) or not dice.chance(0.03) { continue }
     edit drop = drops[index]
     if can_burn(drop) { drop.become(:smoldering) }
     if drop.form == :wet and not drop.is_buried and drop.tile_below() != :air {
       drop.become(:dried)
     }
   }
+}
+
+// A bulb's heat rises all the way to the ceiling, where soot settles.
+fn is_heated(drop: Drop, x: F64, y: F64) -> Bool {
+  drop.is_within(heat_reach, x, min(y, drop.y)) and tower.floor_at(drop.y) == tower.floor_at(y)
 }
 
 pub fn smolder(edit drops: [Drop]) {
