@@ -65,3 +65,16 @@ test "a lamp that's dropped on or under a stain burns it, wherever the stain is"
     expect world.darkness.drops[0].form is :smoldering | :soot
   }
 }
+
+test "a lamp that's dropped just under the ceiling doesn't burn the floor above" {
+  var world = deserted(puddle(2, 216.0, 10, 3, form: :dried))
+  hold(edit world, :lamp, 250.0, 570.0, 10)
+  expect count(world, :dried) == 30
+}
+
+test "a lamp isn't put out by deep ink on the floor above" {
+  var world = deserted(puddle(2, 216.0, 10, 4))
+  world.press(:lamp, 250.0, 570.0)
+  for _ in 0..10 { world.advance() }
+  expect world.props[0].is_working()
+}
