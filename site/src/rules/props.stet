@@ -47,6 +47,15 @@ fn Prop.fall(edit self) {
 
 // A bulb that's under the surface goes out.
 fn Prop.shine(edit self, edit drops: [Drop], edit dice: Dice) {
+  // A lamp does nothing to another floor's ink, and only its own floor's can put it out.
+  spec own_floor = tower.floor_at(old @y)
+  claim every index, was in old drops {
+    tower.floor_at(was.y) == own_floor or identical(drops[index], was)
+  }
+
+  claim identical(self, old self)
+    or (any was in old drops { was.form == :wet and tower.floor_at(was.y) == own_floor })
+
   bulb_y = @y - 16.0
   if drops.any(drop => drop.form == :wet and drop.is_buried and drop.is_within(7.0, @x, bulb_y)) {
     @ticks_left = fading_ticks
