@@ -1,7 +1,7 @@
 // Dried ink smolders into soot, drop for drop.
 import ./dice { Dice }
 import ./drop { Drop }
-import ./tower
+import ./tower { Floor }
 
 const heat_reach = 52.0
 const spark_reach = 24.0
@@ -9,9 +9,9 @@ const ticks_to_spread = 50
 pub const ticks_to_burn = 130
 
 // A hot bulb dries the wet ink that lies around it, and sets light to what's dry.
-pub fn heat(edit drops: [Drop], x: F64, y: F64, edit dice: Dice) {
+pub fn heat(edit drops: [Drop], floor: Floor, x: F64, y: F64, edit dice: Dice) {
   for index in 0..drops.size {
-    if not is_heated(drops[index], x, y) or not dice.chance(0.03) { continue }
+    if not is_heated(drops[index], floor, x, y) or not dice.chance(0.03) { continue }
     edit drop = drops[index]
     if can_burn(drop) { drop.become(:smoldering) }
     if drop.form == :wet and not drop.is_buried and drop.tile_below() != :air {
@@ -21,8 +21,8 @@ pub fn heat(edit drops: [Drop], x: F64, y: F64, edit dice: Dice) {
 }
 
 // A bulb's heat rises all the way to the ceiling, where soot settles.
-fn is_heated(drop: Drop, x: F64, y: F64) -> Bool {
-  drop.is_within(heat_reach, x, min(y, drop.y)) and tower.floor_at(drop.y) == tower.floor_at(y)
+fn is_heated(drop: Drop, floor: Floor, x: F64, y: F64) -> Bool {
+  drop.is_within(heat_reach, x, min(y, drop.y)) and tower.floor_at(drop.y) == floor
 }
 
 pub fn smolder(edit drops: [Drop]) {

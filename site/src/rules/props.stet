@@ -56,11 +56,19 @@ fn Prop.shine(edit self, edit drops: [Drop], edit dice: Dice) {
   claim identical(self, old self)
     or (any was in old drops { was.form == :wet and tower.floor_at(was.y) == own_floor })
 
-  bulb_y = @y - 16.0
-  if drops.any(drop => drop.form == :wet and drop.is_buried and drop.is_within(7.0, @x, bulb_y)) {
+  // Its floor is that of its base, since the bulb can start out above the ceiling.
+  (floor, bulb_y) = (tower.floor_at(@y), @y - 16.0)
+  is_drowned = drops.any(drop => {
+    drop.form == :wet
+      and drop.is_buried
+      and drop.is_within(7.0, @x, bulb_y)
+      and tower.floor_at(drop.y) == floor
+  })
+
+  if is_drowned {
     @ticks_left = fading_ticks
   } else {
-    fire.heat(edit drops, @x, bulb_y, edit dice)
+    fire.heat(edit drops, floor, @x, bulb_y, edit dice)
   }
 }
 
