@@ -64,3 +64,11 @@ test "night is poured back from the sky, but only where there's space for it" {
   hold(edit world, :night, 250.0, 680.0, 1)
   expect world.darkness.drops.size == 61 and world.darkness.sky.settled == 4663 - 61
 }
+
+test "a click on someone's legs doesn't push them through the floor" {
+  var world = staffed([], :cleaner, 3, 250.0)
+  world.press(:glove, 250.0, 475.0)
+  world.release()
+  staging.run(edit world, 4)
+  expect world.people[0].y == 480.0
+}
