@@ -1,5 +1,6 @@
+import ./dice { Dice }
 import ./staging { deserted, hold, puddle, staffed }
-import ./tower
+import ./tower { Area }
 
 test "the glove carries a cleaner to another floor, where they get up" {
   var world = staffed([], :cleaner, 1, 250.0)
@@ -71,4 +72,19 @@ test "a click on someone's legs doesn't push them through the floor" {
   world.release()
   staging.run(edit world, 4)
   expect world.people[0].y == 480.0
+}
+
+test "someone who's set down lands in the room that the glove is in" (seed: Int) {
+  var dice = Dice(seed)
+  for number, room in tower.rooms {
+    Area { left, top, right, bottom } = room.area
+    var world = staffed([], :cleaner, 1, 250.0)
+    world.press(:glove, 250.0, 620.0)
+    world.move_hand(dice.between(left + 1.0, right - 1.0), dice.between(top, bottom))
+    staging.run(edit world, 1)
+    world.release()
+    staging.run(edit world, 1)
+    cleaner = world.people[0]
+    expect tower.room_at(cleaner.x, cleaner.y) == number and cleaner.y == bottom
+  }
 }
