@@ -104,14 +104,12 @@ pub fn Person.skid(edit self, speed: F64) { @launch(:skidding, @facing * speed, 
 // Hangs by the collar, as near to this point as the tower's walls allow.
 pub fn Person.dangle_from(edit self, x: F64, y: F64) { @put_indoors(x, y + headroom) }
 
-// Someone who's let go partway through a slab comes out on the nearer side of it.
+// Someone who's let go partway through a slab comes out on top of it, unless their collar is
+// already in the room below.
 pub fn Person.toss(edit self, vx: F64, vy: F64) {
-  ceiling = tower.interior(@floor()).top
-  is_nearer_above = @y < ceiling + 12.0
-  @put_indoors(
-    @x,
-    if is_nearer_above { ceiling - tower.tile_size } else { max(@y, ceiling + headroom) },
-  )
+  collar_y = @y - headroom
+  inside = tower.interior(tower.floor_at(collar_y - tower.tile_size))
+  @put_indoors(@x, @y.clamp(inside.top + headroom, inside.bottom))
   @launch(:tumbling, vx, vy)
 }
 
