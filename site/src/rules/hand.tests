@@ -88,3 +88,10 @@ test "someone who's set down lands in the room that the glove is in" (seed: Int)
     expect tower.room_at(cleaner.x, cleaner.y) == number and cleaner.y == bottom
   }
 }
+
+test "the glove picks up the cleaner that it's on, and not the supervisor beside them" {
+  var world = staffed([], :cleaner, 3, 250.0)
+  world.people.push(Person(:supervisor, 3, 274.0))
+  world.press(:glove, 250.0, 460.0)
+  expect world.people.map(person => person.activity) == [:dangling, :walking]
+}
