@@ -95,3 +95,17 @@ test "the glove picks up the cleaner that it's on, and not the supervisor beside
   world.press(:glove, 250.0, 460.0)
   expect world.people.map(person => person.activity) == [:dangling, :walking]
 }
+
+test "the glove picks up just the nearest person in a crowd, if anyone is in reach" (seed: Int) {
+  var dice = Dice(seed), world = deserted([])
+  world.people = List.filled_by(5, _ => Person(:cleaner, 3, dice.between(200.0, 320.0)))
+  (x, y) = (dice.between(200.0, 320.0), dice.between(430.0, 490.0))
+
+  // That's measured to the chest.
+  distances = world.people.map(person => (person.x - x).hypot(462.0 - y))
+  world.press(:glove, x, y)
+  for number, distance in distances {
+    is_nearest = distances.all(other => distance <= other)
+    expect (world.people[number].activity == :dangling) == (is_nearest and distance < 26.0)
+  }
+}
