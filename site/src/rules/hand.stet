@@ -29,8 +29,12 @@ pub fn Hand.move_to(edit self, x: F64, y: F64) {
 }
 
 pub fn Hand.grab(edit self, edit people: [Person]) {
-  @holding =
-    people.find_last_where(person => (person.x - @x).hypot(person.y - 18.0 - @y) < glove_reach)
+  var nearest = glove_reach
+  for number, person in people {
+    distance = (person.x - @x).hypot(person.y - 18.0 - @y)
+    if distance < nearest { (@holding, nearest) = (number, distance) }
+  }
+
   if @holding is some(number) { people[number].begin(:dangling) }
 }
 
