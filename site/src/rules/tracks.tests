@@ -32,3 +32,11 @@ test "a footprint at the edge of the lift shaft isn't left hanging in it" {
   world.windows.set_all(true)
   expect staging.finishes_within(edit world, 600)
 }
+
+test "ink on someone's shoes leaves the lobby with them, even if their feet are in a slab" {
+  var world = staffed(puddle(0, 250.0, 1, 1, form: :on_shoes), :supervisor, 0, 250.0)
+  world.press(:glove, 250.0, 690.0)
+  world.move_hand(250.0, 214.0)
+  staging.run(edit world, 1)
+  expect staging.ink_on(world, 0) == 0
+}
