@@ -27,6 +27,13 @@ fn Game.run(edit self, ticks: Int) {
       expect (person.activity == :dangling) == (@world.hand?.holding == some(number))
       expect is_in_place(person)
     }
+
+    // Worn ink is never more than a body's length from its wearer's feet.
+    for drop in @world.darkness.drops {
+      if drop.form is not :on_shoes | :on_clothes { continue }
+      wearer = @world.people[drop.wearer]
+      expect (drop.x - wearer.x).hypot(drop.y - wearer.y) < 45.0
+    }
   }
 }
 
