@@ -29,6 +29,8 @@ pub table Activity | lasts: Int?      | can_trip: Bool {
 const elbow_room = 14.0
 const headroom = 32.0
 
+const body_length = 40.0
+
 const gravity = 0.16
 const top_speed = 7.0
 
@@ -60,6 +62,17 @@ pub fn Person.distance_ahead(self, x: F64) -> F64 { (x - @x) * @facing }
 
 pub fn Person.is_standing_in(self, drop: Drop) -> Bool {
   drop.form == :wet and drop.is_within(8.0, @x, @y)
+}
+
+// Moves ink that this person is wearing to a point on them. If something solid is there, the ink
+// waits where it is, or goes to their feet if it would be left behind.
+pub fn Person.carry(self, edit drop: Drop, x: F64, y: F64) {
+  drop.carry_to(x, y)
+
+  // A slab or a step is one tile thick, so it can't cover both of these.
+  for foot_y in [@y - 3.0, @y - 3.0 + tower.tile_size] {
+    if not drop.is_within(body_length, @x, @y) { drop.carry_to(@x, foot_y) }
+  }
 }
 
 pub fn Person.is_at_wall(self) -> Bool { not has_room(@x + @facing * 2.0, @y) }

@@ -24,5 +24,5 @@ pub fn tread(person: Person, wearer: Int, edit drops: [Drop], nearby: [Int], car
 pub fn follow(edit drop: Drop, wearer: Person) {
   // Someone who has nowhere left to walk would otherwise keep their room dark for good.
   if wearer.activity == :admiring { return drop.become(:dried) }
-  drop.carry_to(wearer.x - wearer.facing * 4.0, wearer.y - 3.0)
+  wearer.carry(edit drop, wearer.x - wearer.facing * 4.0, wearer.y - 3.0)
 }

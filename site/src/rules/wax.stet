@@ -45,8 +45,8 @@ pub fn cling(edit drop: Drop, wearer: Person) {
   height = 4.0 + 32.0 * drop.quirk
   side = (drop.quirk * 97.0).floor_mod(1.0) * 12.0 - 6.0
   if wearer.activity == :sprawled {
-    drop.carry_to(wearer.x + wearer.facing * (15.0 - height), wearer.y - 7.0 + side / 2.0)
+    wearer.carry(edit drop, wearer.x + wearer.facing * (15.0 - height), wearer.y - 7.0 + side / 2.0)
   } else {
-    drop.carry_to(wearer.x + wearer.facing * side, wearer.y - height)
+    wearer.carry(edit drop, wearer.x + wearer.facing * side, wearer.y - height)
   }
 }
