@@ -54,3 +54,11 @@ test "the keys do what the buttons say they do" {
   tab.press("p")
   expect tab.is_visible("Shut all windows") and tab.is_visible("Resume")
 }
+
+test "holding W down leaves the windows open" {
+  tab = open_tower()
+  tab.key_down("w")
+  tab.key_repeat("w")
+  tab.key_up("w")
+  expect tab.is_visible("Shut all windows")
+}
