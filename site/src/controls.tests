@@ -62,3 +62,14 @@ test "holding W down leaves the windows open" {
   tab.key_up("w")
   expect tab.is_visible("Shut all windows")
 }
+
+test "holding any shortcut down does no more than tapping it" {
+  tab = open_tower()
+  for command in commands() {
+    tab.key_down(command.keys)
+    tapped = tab.screen()
+    tab.key_repeat(command.keys)
+    expect tab.screen() == tapped
+    tab.key_up(command.keys)
+  }
+}
