@@ -26,6 +26,7 @@ fn commands() -> List<Command<Order>> {
 }
 
 pub fn press_key(event: KeyEvent) {
+  if event.repeat { return }
   if @listener.press(event, commands()) is some(order) { carry_out(order) }
 }
 
