@@ -99,3 +99,9 @@ test "the glove lifts the lobby's cleaner to where the pointer is" {
   wait(600ms)
   expect find_cap(tab, 215.0, 682.0) is none and find_cap(tab, 215.0, 254.0) is not none
 }
+
+test "the tower is still there when a laptop's browser is zoomed to 400%" {
+  tab = open_tower()
+  tab.resize(320, 180)
+  expect tab.bounding_box(css("canvas")).width > 0.0
+}
