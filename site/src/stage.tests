@@ -105,3 +105,18 @@ test "the tower is still there when a laptop's browser is zoomed to 400%" {
   tab.resize(320, 180)
   expect tab.bounding_box(css("canvas")).width > 0.0
 }
+
+test "a window of any shape has a picture at least 240 pixels tall, and no sideways scroll" {
+  set_time_limit(120s)
+  tab = open_tower()
+  for width in [320, 427, 480, 559, 560, 700, 1024, 1025] {
+    for height in [180, 256, 320, 450, 576, 577, 900] {
+      tab.resize(width, height)
+      stage = tab.bounding_box(css("canvas"))
+
+      // The tower, its spire and its shutters take up 600 units by 892.
+      expect min(stage.height, stage.width * 892.0 / 600.0) >= 240.0
+      expect not tab.overflows_horizontally(css("html"))
+    }
+  }
+}
