@@ -22,7 +22,7 @@ main {
   gap: 0.6rem;
   align-items: end;
   position: relative;
-  height: 100dvh;
+  min-height: max(100dvh, 15rem);
   padding: 1.25rem;
 }
 
@@ -104,7 +104,7 @@ h1 em { display: block; font-size: 2.7rem; font-weight: 700; letter-spacing: -0.
 /* When there's no room beside the tower, the slips become bars above and below it. */
 @media (max-width: 64rem), (max-aspect-ratio: 13/10), (max-height: 36rem) {
   main {
-    grid-template: "report" auto "stage" minmax(0, 1fr) "tray" auto "controls" auto / minmax(0, 1fr);
+    grid-template: "report" auto "stage" minmax(15rem, 1fr) "tray" auto "controls" auto / minmax(0, 1fr);
     gap: 0;
     align-items: stretch;
     padding: 0;
@@ -125,6 +125,6 @@ h1 em { display: block; font-size: 2.7rem; font-weight: 700; letter-spacing: -0.
 }
 
 /* A phone on its side has the bars next to the picture. */
-@media (max-height: 36rem) and (min-aspect-ratio: 3/2) {
-  main { grid-template: "stage report" 1fr "stage tray" auto "stage controls" auto / minmax(0, 1fr) 24rem }
+@media (max-height: 36rem) and (min-aspect-ratio: 3/2) and (min-width: 35rem) {
+  main { grid-template: "stage report" 1fr "stage tray" auto "stage controls" auto / minmax(11rem, 1fr) minmax(0, 24rem) }
 }
