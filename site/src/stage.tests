@@ -120,3 +120,10 @@ test "a window of any shape has a picture at least 240 pixels tall, and no sidew
     }
   }
 }
+
+test "soap can be poured with only a keyboard" {
+  tab = open_tower()
+  for key in ["tab", "2", "space"] { tab.press(key) }
+  wait(300ms)
+  expect drops(tab, "Foam") > 0
+}
