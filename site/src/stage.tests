@@ -1,5 +1,6 @@
 import test_tabs { BrowserTab, css, wait }
 import ./helpers { click_at, drops, is_red, lightness, open_tower, point }
+import ./rules/tower
 
 with test_tabs
 
@@ -126,4 +127,85 @@ test "soap can be poured with only a keyboard" {
   for key in ["tab", "2", "space"] { tab.press(key) }
   wait(300ms)
   expect drops(tab, "Foam") > 0
+}
+
+// Each press of an arrow moves the keyboard's aim by 8 units, from here.
+const first_aim = (252.0, 364.0)
+
+fn steer(tab: BrowserTab, from: (F64, F64), to: (F64, F64)) {
+  for (distance, back, on) in [(to.0 - from.0, "left", "right"), (to.1 - from.1, "up", "down")] {
+    for _ in 0..(distance.abs() / 8.0).to_int_clamped() {
+      tab.press(if distance < 0.0 { back } else { on })
+    }
+  }
+}
+
+test "the keyboard opens each window by itself, all the way round the tower" {
+  set_time_limit(5m)
+  tab = open_tower()
+  tab.press("tab")
+  var from = first_aim
+  for window in [0, 2, 4, 6, 8, 10, 12, 14, 16, 18, 19, 17, 15, 13, 11, 9, 7, 5, 3, 1] {
+    pane = tower.openings[window].area
+    to = (pane.left + 4.0, pane.top + 4.0)
+    steer(tab, from, to)
+    from = to
+    expect is_red(tab, pane.middle_x(), pane.middle_y())
+
+    tab.key_down("enter")
+    tab.key_repeat("enter")
+    tab.key_up("enter")
+    wait(70ms)
+    expect not is_red(tab, pane.middle_x(), pane.middle_y())
+  }
+}
+
+test "the keyboard pours along its path, until Space is let go or the focus leaves" {
+  set_time_limit(120s)
+  tab = open_tower()
+  for key in ["tab", "2"] { tab.press(key) }
+  tab.key_down("space")
+  ending = each("held", "let go", "left")
+  if ending == "let go" { tab.key_up("space") }
+  if ending == "left" {
+    for key in ["tab", "shift+tab"] { tab.press(key) }
+  }
+
+  wait(300ms)
+  before = drops(tab, "Foam")
+  steer(tab, first_aim, (284.0, 444.0))
+  wait(300ms)
+  expect before > 0 and (drops(tab, "Foam") > before) == (ending == "held")
+}
+
+test "the keyboard carries the lobby's cleaner upstairs" {
+  set_time_limit(120s)
+  tab = open_tower()
+  for key in ["tab", "5"] { tab.press(key) }
+  cap = find_cap(tab, 215.0, 682.0) else panic("there's no cleaner in the lobby")
+  expect find_cap(tab, 215.0, 574.0) is none
+
+  steer(tab, first_aim, (cap, 700.0))
+  tab.key_down("space")
+  steer(tab, (cap, 700.0), (cap, 580.0))
+  wait(600ms)
+  expect find_cap(tab, 215.0, 682.0) is none and find_cap(tab, 215.0, 574.0) is not none
+}
+
+test "the keyboard's aim shows against the ink, until the mouse takes over" {
+  tab = open_tower()
+  expect lightness(tab, 252.0, 364.0) < 40
+  tab.press("tab")
+  wait(70ms)
+  expect lightness(tab, 252.0, 364.0) > 200
+
+  steer(tab, first_aim, (284.0, 356.0))
+  wait(70ms)
+  tab.screenshot("aiming")
+  expect lightness(tab, 252.0, 364.0) < 40 and lightness(tab, 284.0, 356.0) > 200
+  expect tab.is_visible(css(".hint"))
+
+  click_at(tab, -200.0, 200.0)
+  wait(70ms)
+  expect lightness(tab, 284.0, 356.0) < 40 and not tab.is_visible(css(".hint"))
 }
