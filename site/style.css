@@ -31,6 +31,9 @@ canvas.with-glove { cursor: grab }
 canvas.with-glove:active { cursor: grabbing }
 canvas.over-window { cursor: pointer }
 
+/* The painted aim shows that the canvas has the focus. */
+canvas:focus-visible { outline: none }
+
 /* A slip of paper that lies on the picture, and stays readable once the sky is black. */
 .slip {
   z-index: 1;
@@ -42,6 +45,7 @@ canvas.over-window { cursor: pointer }
 }
 
 .report { grid-area: report }
+.hint { grid-area: report; place-self: start; margin: 0; font-style: italic; pointer-events: none }
 
 h1 { margin: 0; font-size: 1.5rem; font-weight: 400; line-height: 1 }
 h1 em { display: block; font-size: 2.7rem; font-weight: 700; letter-spacing: -0.03em }
@@ -110,12 +114,12 @@ h1 em { display: block; font-size: 2.7rem; font-weight: 700; letter-spacing: -0.
     padding: 0;
   }
 
-  canvas { grid-area: stage }
+  canvas, .hint { grid-area: stage }
   .slip { padding: 0.4rem 0.6rem; border-width: 0; border-radius: 0 }
   .report { display: grid; grid-template-columns: 1fr auto; align-items: baseline; align-content: start }
   h1, h1 em, .score strong { display: inline; font-size: 1.3rem }
   .news { order: 1; grid-column: 1 / -1 }
-  .news, .advice, .score { min-height: 0; margin: 0.1rem 0; font-size: 0.88rem }
+  .news, .advice, .score, .hint { min-height: 0; margin: 0.1rem 0; font-size: 0.88rem }
   .advice { min-height: 2.6em; text-align: center }
   .ledger, .tools .shortcut { display: none }
   .tools { grid-template-columns: repeat(7, minmax(0, 1fr)); gap: 0 }

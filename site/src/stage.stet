@@ -1,8 +1,10 @@
-// The canvas, and the loop that keeps it moving.
+// The canvas, the pointer and keys that act on it, and the loop that keeps it moving.
 import browser
+import ./paint/brush { at }
 import ./paint/camera
 import ./paint/scene { Scene }
 import ./rules/drop { ticks_per_second }
+import ./rules/tower
 import ./rules/windows
 import ./sandbox
 
@@ -14,27 +16,43 @@ const tick_ms: F64 = 1000.0 / F64(ticks_per_second)
 // A hidden tab gets no frames, and a slow device can't catch up, so a long gap counts as this.
 const longest_frame_ms = 70.0
 
-// The pointer that pressed last. An earlier finger that's still down has no more effect.
-var pressing: Int? = none
+type Presser = pointer(id: Int) | keyboard
+
+// Whatever pressed last. An earlier finger or key that's still down has no more effect.
+var pressing: Presser? = none
 var is_over_window = false
+
+// The keyboard aims at one of the tower's tiles.
+var aim_column = 31
+var aim_row = 45
+var is_aim_shown = false
+live aim = at(tower.tile_middle(@aim_column), tower.tile_middle(@aim_row))
 
 pub view Stage() {
   <canvas
-    role="img"
+    role="application"
+    tabindex="0"
     aria-label="A cutaway tower, where cleaners are mopping ink. Rooms lit: {sandbox.rooms_lit}"
     class="with-{sandbox.tool.name}"
     class.over-window={@is_over_window}
     on.mount={await animate(element)}
     on.pointerdown={press(event)}
     on.pointermove={follow(event)}
-    on.pointerup={let_go(event)}
-    on.pointercancel={let_go(event)}
+    on.pointerup={let_go(:pointer(event.id))}
+    on.pointercancel={let_go(:pointer(event.id))}
+    on.keydown={press_key(event)}
+    on.keyup={lift_key(event)}
+    on.blur={lose_focus()}
   ></canvas>
+  if @is_aim_shown {
+    <p class="slip hint">"Aim with the arrow keys. Press or hold Space."</p>
+  }
 }
 
 fn press(event: PointerEvent) {
   if event.button != 0 { return }
-  @pressing = event.id
+  @pressing = :pointer(event.id)
+  @is_aim_shown = false
   (x, y) = place_of(event)
   sandbox.press(x, y)
 }
@@ -42,11 +60,48 @@ fn press(event: PointerEvent) {
 fn follow(event: PointerEvent) {
   (x, y) = place_of(event)
   @is_over_window = windows.pressed_at(x, y) is not none
-  if @pressing == event.id { sandbox.move_hand(x, y) }
+  if @pressing == Presser.pointer(event.id) { sandbox.move_hand(x, y) }
 }
 
-fn let_go(event: PointerEvent) {
-  if @pressing != event.id { return }
+fn press_key(event: KeyEvent) {
+  if event.ctrl or event.alt or event.meta { return }
+  match event.key {
+    "ArrowLeft" => move_aim(-1, 0)
+    "ArrowRight" => move_aim(1, 0)
+    "ArrowUp" => move_aim(0, -1)
+    "ArrowDown" => move_aim(0, 1)
+    " " | "Enter" => if not event.repeat { press_at_aim() }
+    else => return
+  }
+
+  @is_aim_shown = true
+  event.prevent_default()
+}
+
+fn move_aim(across: Int, down: Int) {
+  @aim_column = (@aim_column + across).clamp(0, tower.columns - 1)
+  @aim_row = (@aim_row + down).clamp(0, tower.rows - 1)
+  if @pressing == Presser.keyboard { sandbox.move_hand(@aim.x, @aim.y) }
+}
+
+fn press_at_aim() {
+  @pressing = :keyboard
+  sandbox.press(@aim.x, @aim.y)
+}
+
+fn lift_key(event: KeyEvent) {
+  // A click gives the canvas the focus too, but only Tab should bring up the aim.
+  if event.key == "Tab" { @is_aim_shown = true }
+  if event.key is " " | "Enter" { let_go(:keyboard) }
+}
+
+fn lose_focus() {
+  @is_aim_shown = false
+  let_go(:keyboard)
+}
+
+fn let_go(presser: Presser) {
+  if @pressing != presser { return }
   @pressing = none
   sandbox.release()
 }
@@ -89,5 +144,6 @@ fn animate(canvas: HTMLCanvasElement) {
     (width, height) = pixel_size(canvas)
     if not scene.has_size(width, height) { scene = Scene(canvas, width, height) }
     scene.paint(sandbox.world, sandbox.brightness)
+    if @is_aim_shown { scene.paint_aim(@aim) }
   }
 }

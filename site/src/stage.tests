@@ -150,14 +150,14 @@ test "the keyboard opens each window by itself, all the way round the tower" {
     to = (pane.left + 4.0, pane.top + 4.0)
     steer(tab, from, to)
     from = to
-    expect is_red(tab, pane.middle_x(), pane.middle_y())
+    expect tab.is_visible("Open all windows")
 
     tab.key_down("enter")
     tab.key_repeat("enter")
     tab.key_up("enter")
-    wait(70ms)
-    expect not is_red(tab, pane.middle_x(), pane.middle_y())
   }
+
+  expect tab.is_visible("Shut all windows")
 }
 
 test "the keyboard pours along its path, until Space is let go or the focus leaves" {

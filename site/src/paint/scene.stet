@@ -3,7 +3,7 @@ import browser
 import ../rules/sky { Sky }
 import ../rules/tower { Area }
 import ../rules/world { World }
-import ./brush { Pen }
+import ./brush { Pen, Point }
 import ./building
 import ./camera
 import ./city
@@ -75,6 +75,14 @@ pub fn Scene.paint(edit self, world: World, brightness: [Int]) {
   for prop in world.props { help.paint_prop(@pen, prop) }
   help.paint_splashes(@pen, world.splashes)
   @paint_words(world)
+}
+
+// A target in red and white, which shows against both ink and paper.
+pub fn Scene.paint_aim(self, aim: Point) {
+  for (color, radius) in [(brush.white, 19.0), (brush.vermilion, 14.0), (brush.white, 6.0)] {
+    @pen.fill_style = color
+    @pen.fill(brush.sparkle(aim, radius))
+  }
 }
 
 fn Scene.paint_words(self, world: World) {
