@@ -10,6 +10,7 @@ import ./tray { Tray }
 
 // No handler can go round the claims of a tick and of a press to let ink out, bring it in or move
 // it.
+claim never uses Darkness.new except [World.new]
 claim never uses Darkness.spill except [World.advance]
 claim never uses Darkness.pour_back except [World.advance, World.press]
 claim never uses Darkness.stir except [World.advance, World.press]

@@ -73,3 +73,14 @@ test "holding any shortcut down does no more than tapping it" {
     tab.key_up(command.keys)
   }
 }
+
+test "no shortcut refills the tower or empties it" {
+  tab = open_tower()
+  tab.press("w")
+  wait(200ms)
+  spilled = drops(tab, "Night sky")
+  for command in commands() {
+    tab.press(command.keys)
+    expect spilled > 0 and drops(tab, "Night sky") == spilled
+  }
+}

@@ -41,9 +41,16 @@ spec fn World.has_crew_of(self, earlier: World) -> Bool {
     and (every number, person in earlier.people { @people[number].role == person.role })
 }
 
+spec fn World.is_holding(self, number: Int) -> Bool { @hand?.holding == some(number) }
+
 // A press on a window opens or shuts it, whatever the tool.
 pub fn World.press(edit self, tool: Tool, x: F64, y: F64) {
   claim @has_crew_of(old self)
+
+  // It does nothing to anyone but those that the glove lets go of or picks up.
+  claim every number, earlier in old @people {
+    identical(@people[number], earlier) or (old self).is_holding(number) or @is_holding(number)
+  }
 
   // A press takes no ink out and moves none. With Night, it may bring one drop back.
   claim @darkness.drops.size >= old @darkness.drops.size
@@ -76,6 +83,9 @@ pub fn World.move_hand(edit self, x: F64, y: F64) {
 pub fn World.release(edit self) {
   claim identical(self, World { ..old self, hand: none, people: @people })
   claim @has_crew_of(old self)
+  claim every number, earlier in old @people {
+    identical(@people[number], earlier) or (old self).is_holding(number)
+  }
 
   if @hand.take() is some(held) { held.let_go(edit @people) }
 }
@@ -110,6 +120,7 @@ pub fn World.advance(edit self) {
   // Darkness gets out only by an open window, and comes back only if the player pours it.
   claim if @darkness.drops.size < old @darkness.drops.size { old @windows.is_open.has(true) }
   claim if @darkness.drops.size > old @darkness.drops.size { old @hand?.tool == some(Tool.night) }
+  claim @darkness.drops.size <= old @darkness.drops.size + 1
   claim identical(@windows, old @windows)
 
   // It loses no more drops than were a step from an open window, whichever others are open.
