@@ -1,4 +1,6 @@
+import ./drop { Form }
 import ./staging { count, puddle, staffed }
+import ./wax
 
 test "wading puts ink on the supervisor's shoes, which he prints on the clean floor" {
   var world = staffed(puddle(0, 12.0, 5, 3), :supervisor, 0, 22.0)
@@ -39,4 +41,19 @@ test "ink on someone's shoes leaves the lobby with them, even if their feet are 
   world.move_hand(250.0, 214.0)
   staging.run(edit world, 1)
   expect staging.ink_on(world, 0) == 0
+}
+
+test "worn ink keeps up wherever the glove whisks its wearer" {
+  form = each(Form.on_shoes, Form.on_clothes)
+  var left_behind = List<(Int, Int)>()
+  for x in 0..512 by 4 {
+    for y in 0..728 {
+      var wearer = Person(:cleaner, 0, 250.0), worn = puddle(0, 250.0, 1, 1, form: form)[0]
+      wearer.dangle_from(F64(x), F64(y))
+      if form == :on_shoes { follow(edit worn, wearer) } else { wax.cling(edit worn, wearer) }
+      if not worn.is_within(45.0, wearer.x, wearer.y) { left_behind.push((x, y)) }
+    }
+  }
+
+  expect left_behind == []
 }
