@@ -69,8 +69,8 @@ pub fn Person.is_standing_in(self, drop: Drop) -> Bool {
 pub fn Person.carry(self, edit drop: Drop, x: F64, y: F64) {
   drop.carry_to(x, y)
 
-  // A slab or a step is one tile thick, so it can't cover both of these.
-  for foot_y in [@y - 3.0, @y - 3.0 + tower.tile_size] {
+  // A slab or a step is one tile thick, and has air on at least one side.
+  for foot_y in [@y, @y - tower.tile_size, @y + tower.tile_size] {
     if not drop.is_within(body_length, @x, @y) { drop.carry_to(@x, foot_y) }
   }
 }
