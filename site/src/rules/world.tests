@@ -57,3 +57,11 @@ test "with the windows open, the crew light the whole tower in the end, despite 
   expect world.darkness.sky.settled == 4663
   expect world.people.all(person => person.activity == :cheering)
 }
+
+test "a full tower is spotless in 15 minutes with a lobby window open, or all the west ones" {
+  set_time_limit(15m)
+  var world = World(1)
+  open: [Int] = each([0], [1], [0, 2, 4, 6, 8, 10, 12, 14, 16])
+  for window in open { world.windows.toggle(window) }
+  expect staging.finishes_within(edit world, 15 * 60)
+}
