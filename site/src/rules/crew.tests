@@ -54,6 +54,67 @@ test "one cleaner can throw out a last stain from anywhere along any floor" {
   expect stranded.is_empty() and tried > 1000
 }
 
+// Whether one cleaner gets the drop off its floor in three minutes, by a window or a hole.
+fn is_cleared(drop: Drop, window: Int, seed: Int) -> Bool {
+  floor = tower.floor_at(drop.y)
+  var world = staffed([drop], :cleaner, floor, [100.0, 250.0, 420.0][seed % 3])
+  world.dice = Dice(seed)
+  world.windows.toggle(window)
+  for _ in 0..180 {
+    staging.run(edit world, 1)
+    if ink_on(world, floor) == 0 { return true }
+  }
+
+  false
+}
+
+// These floors are the lobby and one of each width.
+test "no corner or ledge of a floor keeps its ink, with one of its windows open or neither" {
+  set_time_limit(300s)
+  var stranded = List<(Int, Int, F64)>(), tried = 0
+  for floor in [0, 1, 4, 8] {
+    for window in Set.of([0, floor * 2, floor * 2 + 1]) {
+      for column in 0..tower.columns {
+        for offset in [0.0, 4.0, 7.99] {
+          var stain = Drop.at(F64(column) * 8.0 + offset, tower.floor_y(floor) - 3.0) else continue
+          stain.become(:dried)
+          tried += 1
+          if not is_cleared(stain, window, tried) { stranded.push((floor, window, stain.x)) }
+        }
+      }
+    }
+  }
+
+  expect stranded == []
+  expect tried > 1500
+}
+
+test "a puddle beside a floor's only open window goes out of it, and not downstairs" {
+  (floor, side) = (each(tower.floors), each(0, 1))
+  left = [90.0, 400.0][side]
+  var world = staffed(puddle(floor, left, 3, 1), :cleaner, floor, left + each(-16.0, 32.0))
+  world.people[0].facing = each(1.0, -1.0)
+  world.windows.toggle(floor * 2 + side)
+  expect staging.finishes_within(edit world, 60)
+}
+
+test "a cleaner takes a puddle back the other way when the player changes windows" {
+  var world = staffed(puddle(0, 250.0, 3, 1), :cleaner, 0, 230.0)
+  world.windows.toggle(1)
+  staging.run(edit world, 3)
+  expect world.darkness.drops.all(drop => drop.x > 300.0)
+
+  for window in [0, 1] { world.windows.toggle(window) }
+  staging.run(edit world, 9)
+  expect world.darkness.drops.count(drop => drop.x < 250.0) == 3
+}
+
+test "with every window shut, the lobby is still mopped from end to end" {
+  var world = staffed(puddle(0, 150.0, 1, 1) + puddle(0, 400.0, 1, 1), :cleaner, 0, 250.0)
+  staging.run(edit world, 40)
+  expect world.darkness.drops[0].x < 30.0 and world.darkness.drops[1].x > 480.0
+}
+
 test "one cleaner can throw out a last drop of any form" (seed: Int) {
   set_time_limit(120s)
   var dice = Dice(seed)

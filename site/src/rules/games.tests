@@ -64,9 +64,13 @@ fn Game.meddle(edit self, edit dice: Dice) {
 }
 
 fn Game.finish(edit self) {
-  @world.release()
   @world.windows.set_all(true)
-  for _ in 0..600 {
+  @finish_within(600)
+}
+
+fn Game.finish_within(edit self, seconds: Int) {
+  @world.release()
+  for _ in 0..seconds {
     if @world.darkness.drops.is_empty() { break }
     @run(60)
   }
@@ -74,13 +78,32 @@ fn Game.finish(edit self) {
   expect @world.darkness.drops.is_empty()
 }
 
+fn Game.with_puddles(seed: Int, edit dice: Dice) -> Game {
+  drops = tower.floors.flat_map(floor => puddle(floor, dice.between(220.0, 400.0), 4, 2))
+  Game(World { ..staging.deserted(drops, seed: seed), people: crew.hire(edit dice) })
+}
+
 test "after any meddling, each mishap is over in ten seconds and the crew finish" (seed: Int) {
   set_time_limit(300s)
-  var dice = Dice(seed)
-  drops = tower.floors.flat_map(floor => puddle(floor, dice.between(220.0, 400.0), 4, 2))
-  var game = Game(World { ..staging.deserted(drops, seed: seed), people: crew.hire(edit dice) })
+  var dice = Dice(seed), game = Game.with_puddles(seed, edit dice)
   for _ in 0..40 { game.meddle(edit dice) }
   game.finish()
+}
+
+test "the crew finish by either lobby window, whichever others are or were open" (seed: Int) {
+  set_time_limit(600s)
+  var dice = Dice(seed), game = Game.with_puddles(seed, edit dice)
+  restlessness = dice.roll()
+  for _ in 0..40 {
+    game.meddle(edit dice)
+    if dice.chance(restlessness) {
+      game.world.windows.toggle(below(edit dice, tower.window_count))
+    }
+  }
+
+  way_out = below(edit dice, 2)
+  if not game.world.windows.is_open[way_out] { game.world.windows.toggle(way_out) }
+  game.finish_within(15 * 60)
 }
 
 test "a brim full tower is finished too, with nobody down for long" {

@@ -65,3 +65,26 @@ test "a full tower is spotless in 15 minutes with a lobby window open, or all th
   for window in open { world.windows.toggle(window) }
   expect staging.finishes_within(edit world, 15 * 60)
 }
+
+test "a puddle against the top floor's shut east window leaves by the lobby's west one" {
+  set_time_limit(120s)
+  var world = staging.deserted(puddle(tower.top_floor, 428.0, 4, 3), seed: each(1, 2, 3))
+  world.people = crew.hire(edit world.dice)
+  world.windows.toggle(0)
+  expect staging.finishes_within(edit world, 15 * 60)
+}
+
+test "if all but the lobby's east window are shut partway, the rest of the ink leaves by that" {
+  set_time_limit(300s)
+  var world = World(2)
+  world.windows.set_all(true)
+  staging.run(edit world, 20)
+  world.windows.set_all(false)
+  world.windows.toggle(1)
+  for _ in 0..15 * 60 * 60 {
+    world.advance()
+    expect world.darkness.sky.wisps.all(wisp => wisp.age > 0 or (wisp.x > 490.0 and wisp.y > 660.0))
+  }
+
+  expect world.darkness.drops.is_empty()
+}
