@@ -1,4 +1,5 @@
 // What the cleaners and their supervisor decide to do.
+import ./course
 import ./dice { Dice }
 import ./drop { Drop }
 import ./mop
@@ -8,6 +9,7 @@ import ./survey { Survey }
 import ./tower
 import ./tracks
 import ./wax
+import ./windows { Windows }
 
 const mopping_speed = 0.45
 const hurrying_speed = 0.9
@@ -32,7 +34,7 @@ pub fn hire(edit dice: Dice) -> List<Person> {
   crew
 }
 
-pub fn advance(edit crew: [Person], edit drops: [Drop], edit dice: Dice) {
+pub fn advance(edit crew: [Person], edit drops: [Drop], windows: Windows, edit dice: Dice) {
   claim every number, earlier in old crew { crew[number].is_recovering_from(earlier) }
 
   survey = Survey(drops)
@@ -46,6 +48,7 @@ pub fn advance(edit crew: [Person], edit drops: [Drop], edit dice: Dice) {
     person.carry_on()
     if person.activity == :walking and can_celebrate { person.begin(:cheering) }
     if person.activity == :walking { choose_course(edit person, drops, survey) }
+    person.is_going_back = person.role == :cleaner and not course.leads_out(person, windows)
     nearby = survey.on(person.floor()).filter(index => (drops[index].x - person.x).abs() < 30.0)
     carried = survey.carried_by(number, drops)
     tracks.tread(person, number, edit drops, nearby, carried)
@@ -86,7 +89,12 @@ fn press_on(edit person: Person, edit drops: [Drop], nearby: [Int], edit dice: D
       return person.begin(:scrubbing)
     }
 
-    mop.push(person, edit drops, nearby)
+    if not person.is_going_back {
+      mop.push(person, edit drops, nearby)
+    } else if person.is_at_shaft() and mop.has_ink_ahead(person, drops, nearby) {
+      // There's nowhere to stand behind ink that's on the brink.
+      return person.begin(:heaving)
+    }
   }
 
   if nearby.first_where(index => person.is_standing_in(drops[index])) is some(underfoot) {
@@ -107,6 +115,7 @@ fn step_forward(edit person: Person, edit dice: Dice) {
     falls_short = dice.chance(chance_of_falling_short)
     person.launch(:leaping, person.facing * (if falls_short { 0.7 } else { 1.6 }), -2.6)
   } else {
-    person.walk(if person.floor() == person.post { mopping_speed } else { hurrying_speed })
+    is_mopping = person.floor() == person.post and not person.is_going_back
+    person.walk(if is_mopping { mopping_speed } else { hurrying_speed })
   }
 }

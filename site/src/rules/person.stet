@@ -37,6 +37,7 @@ const top_speed = 7.0
 // `x` and `y` are where the feet are, and `facing` is 1 for east or -1 for west. `ticks` is how
 // long this activity has gone on. `stride` is the distance walked, which swings the legs. `post` is
 // the floor that they mean to be on, and `scrubbing_y` is the height of the last stain they met.
+// A cleaner `is_going_back` while they face away from the way out, to get behind the ink.
 pub data Person {
   role: Role,
   post: Floor,
@@ -49,6 +50,7 @@ pub data Person {
   ticks: Int = 0,
   stride: F64 = 0.0,
   scrubbing_y: F64 = 0.0,
+  is_going_back: Bool = false,
 }
 
 pub fn Person.new(role: Role, floor: Floor, x: F64) -> Person {

@@ -167,7 +167,7 @@ fn World.stir(edit self) {
     supplies.advance(edit @splashes, edit drops)
     props.advance(edit @props, edit drops, edit @dice)
     fire.smolder(edit drops)
-    crew.advance(edit @people, edit drops, edit @dice)
+    crew.advance(edit @people, edit drops, @windows, edit @dice)
     flow.jostle(edit drops)
     for edit drop in drops {
       advance_drop(edit drop, @windows, @lift, @people, edit @dice)
