@@ -26,6 +26,7 @@ pub fn of(person: Person) -> Pose {
   ticks = F64(person.ticks)
   progress = ticks / F64(person.activity.lasts else 1)
   match person.activity {
+    :walking if person.is_going_back => shouldering(person.stride)
     :walking if person.role == :cleaner => mopping(person.stride)
     :admiring => Pose { neck: at(-2.5 + (ticks * 0.15).sin(), -29.5), mop_head: at(10.0, -42.0) }
     :cheering => cheering(progress + person.x)
@@ -63,6 +64,10 @@ fn wielding(mop_head: Point, lean: F64) -> Pose {
 fn mopping(stride: F64) -> Pose {
   shove = (stride * 0.26).sin()
   Pose { ..wielding(at(mop.reach + 2.0 * shove, -3.0), 5.0 + shove), feet: striding(stride) }
+}
+
+fn shouldering(stride: F64) -> Pose {
+  Pose { neck: at(-2.0, -29.0), feet: striding(stride), mop_head: at(-19.0, -34.0) }
 }
 
 fn heaving(ticks: F64) -> Pose {
