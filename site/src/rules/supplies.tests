@@ -1,3 +1,4 @@
+import ./hand { Tool }
 import ./staging { count, deserted, hold, puddle }
 import ./world { World }
 
@@ -49,4 +50,19 @@ test "a splash changes just the forms of ink that it should, and keeps the drop"
   }
 
   expect drops.map(drop => drop.form) == [expected]
+}
+
+fn stains_on_lobby_ceiling() -> List<Drop> {
+  List.filled_by(9, number => {
+    var stain = Drop.at(232.0 + 6.0 * F64(number), 651.0) else panic("there's space in the lobby")
+    stain.become(:dried)
+    stain
+  })
+}
+
+test "a supply that's held at the boards changes the puddle, and no stain on the ceiling below" {
+  (tool, form) = each((Tool.soap, Form.foam), (Tool.water, Form.wet), (Tool.wax, Form.glued))
+  var world = deserted(stains_on_lobby_ceiling() + puddle(1, 248.0, 3, 1))
+  hold(edit world, tool, 256.0, each(638.0, 639.5, 640.0), 1)
+  expect count(world, :dried) == 9 and count(world, form) == 3
 }
