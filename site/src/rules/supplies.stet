@@ -34,14 +34,22 @@ fn would_change(supply: Supply, drop: Drop) -> Bool {
   form != drop.form or drop.thinness < 0.7
 }
 
+spec fn Splash.next_floor(self) -> Int {
+  var fallen = self
+  fallen.fall()
+  tower.floor_at(fallen.y)
+}
+
 pub fn advance(edit splashes: List<Splash>, edit drops: [Drop]) {
+  // Ink is left just as it was unless a splash has got to its floor.
+  claim every index, was in old drops {
+    identical(drops[index], was)
+      or (any splash in old splashes { splash.next_floor() == tower.floor_at(was.y) })
+  }
+
   for edit splash in splashes {
     splash.fall()
-    if drops.any(
-      drop => drop.is_within(touching, splash.x, splash.y) and would_change(splash.supply, drop)
-    ) {
-      splash.soak_into(edit drops)
-    }
+    splash.soak_into(edit drops)
   }
 
   splashes.retain(splash => splash.age < splash_ticks and splash.y < tower.height)
@@ -54,6 +62,21 @@ pub fn Splash.trip(self, edit person: Person) {
 }
 
 fn Splash.soak_into(edit self, edit drops: [Drop]) {
+  // A splash changes only its own floor's ink, and only a touch of that can set it off.
+  spec own_floor = tower.floor_at(old @y)
+  claim every index, was in old drops {
+    tower.floor_at(was.y) == own_floor or identical(drops[index], was)
+  }
+
+  claim (identical(self, old self) and identical(drops, old drops))
+    or (any was in old drops {
+      tower.floor_at(was.y) == own_floor and was.is_within(touching, @x, @y)
+    })
+
+  if not drops.any(drop => drop.is_within(touching, @x, @y) and would_change(@supply, drop)) {
+    return
+  }
+
   @age = splash_ticks
   for index in 0..drops.size {
     if not drops[index].is_within(spread, @x, @y) { continue }

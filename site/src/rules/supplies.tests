@@ -66,3 +66,24 @@ test "a supply that's held at the boards changes the puddle, and no stain on the
   hold(edit world, tool, 256.0, each(638.0, 639.5, 640.0), 1)
   expect count(world, :dried) == 9 and count(world, form) == 3
 }
+
+test "a supply that's poured into the top of a flooded room leaves alone the puddle above" {
+  var world = deserted(puddle(1, 248.0, 3, 1) + puddle(0, 212.0, 36, 9) + puddle(0, 12.0, 19, 9))
+  hold(edit world, each(Tool.soap, Tool.wax), 256.0, each(644.0, 648.0), 1)
+  expect world.darkness.drops[..3].all(drop => drop.form == :wet)
+  expect count(world, :foam) + count(world, :glued) > 0
+}
+
+test "soap that's poured on the roof or into a slab leaks through to the room below" {
+  (floor, y) = each((8, -20.0), (8, 4.0), (4, 321.0), (0, 644.0))
+  var world = deserted(puddle(floor, 224.0, 9, 1, form: :dried))
+  hold(edit world, :soap, 256.0, y, 2)
+  expect count(world, :foam) >= 3
+}
+
+test "soap that falls down the stairs or the lift shaft works where it gets to" {
+  (x, y, left) = each((196.0, 620.0, 120.0), (356.0, 400.0, 332.0))
+  var world = deserted(puddle(0, left, 7, 1, form: :dried))
+  hold(edit world, :soap, x, y, 4)
+  expect count(world, :foam) > 0
+}
