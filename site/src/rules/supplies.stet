@@ -61,6 +61,10 @@ pub fn Splash.trip(self, edit person: Person) {
   if @supply == :wax { person.begin(:stuck) } else { person.skid(1.7) }
 }
 
+fn Splash.reaches(self, drop: Drop, reach: F64) -> Bool {
+  drop.is_within(reach, @x, @y) and tower.floor_at(drop.y) == tower.floor_at(@y)
+}
+
 fn Splash.soak_into(edit self, edit drops: [Drop]) {
   // A splash changes only its own floor's ink, and only a touch of that can set it off.
   spec own_floor = tower.floor_at(old @y)
@@ -73,13 +77,11 @@ fn Splash.soak_into(edit self, edit drops: [Drop]) {
       tower.floor_at(was.y) == own_floor and was.is_within(touching, @x, @y)
     })
 
-  if not drops.any(drop => drop.is_within(touching, @x, @y) and would_change(@supply, drop)) {
-    return
-  }
+  if not drops.any(drop => @reaches(drop, touching) and would_change(@supply, drop)) { return }
 
   @age = splash_ticks
   for index in 0..drops.size {
-    if not drops[index].is_within(spread, @x, @y) { continue }
+    if not @reaches(drops[index], spread) { continue }
     edit drop = drops[index]
     drop.become(reaction(@supply, drop.form) else continue)
     drop.thinness = if @supply == :water { 1.0 } else { 0.0 }
@@ -90,6 +92,9 @@ fn Splash.soak_into(edit self, edit drops: [Drop]) {
 // Only a splash that's in the air indoors is stopped by anything. One that's poured on the roof or
 // into a slab leaks through, so the player needn't aim well.
 fn Splash.fall(edit self) {
+  // The boards are the top of a slab's tiles, but what's poured on them is still in the room.
+  if @y == tower.floor_y(tower.floor_at(@y)) { @y -= 0.1 }
+
   @age += 1
   @vy = min(@vy + flow.gravity, 4.0)
   is_indoors = tower.tile_at(@x, @y) == :air

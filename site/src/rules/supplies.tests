@@ -70,8 +70,10 @@ test "a supply that's held at the boards changes the puddle, and no stain on the
 test "a supply that's poured into the top of a flooded room leaves alone the puddle above" {
   var world = deserted(puddle(1, 248.0, 3, 1) + puddle(0, 212.0, 36, 9) + puddle(0, 12.0, 19, 9))
   hold(edit world, each(Tool.soap, Tool.wax), 256.0, each(644.0, 648.0), 1)
-  expect world.darkness.drops[..3].all(drop => drop.form == :wet)
   expect count(world, :foam) + count(world, :glued) > 0
+
+  // A still puddle dries by itself, and no supply dries anything.
+  expect world.darkness.drops[..3].all(drop => drop.form is :wet | :dried)
 }
 
 test "soap that's poured on the roof or into a slab leaks through to the room below" {
