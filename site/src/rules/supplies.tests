@@ -67,8 +67,13 @@ test "a supply that's held at the boards changes the puddle, and no stain on the
   expect count(world, :dried) == 9 and count(world, form) == 3
 }
 
+// The puddle is the first three drops.
+fn puddle_over_a_flood() -> World {
+  deserted(puddle(1, 248.0, 3, 1) + puddle(0, 212.0, 36, 9) + puddle(0, 12.0, 19, 9))
+}
+
 test "a supply that's poured into the top of a flooded room leaves alone the puddle above" {
-  var world = deserted(puddle(1, 248.0, 3, 1) + puddle(0, 212.0, 36, 9) + puddle(0, 12.0, 19, 9))
+  var world = puddle_over_a_flood()
   hold(edit world, each(Tool.soap, Tool.wax), 256.0, each(644.0, 648.0), 1)
   expect count(world, :foam) + count(world, :glued) > 0
 
@@ -88,4 +93,10 @@ test "soap that falls down the stairs or the lift shaft works where it gets to" 
   var world = deserted(puddle(0, left, 7, 1, form: :dried))
   hold(edit world, :soap, x, y, 4)
   expect count(world, :foam) > 0
+}
+
+test "water that's poured into the top of a flooded room doesn't thin the puddle above" {
+  var world = puddle_over_a_flood()
+  hold(edit world, :water, 256.0, 648.0, 1)
+  expect world.darkness.drops[..3].map(drop => drop.thinness) == [0.0, 0.0, 0.0]
 }
