@@ -37,3 +37,16 @@ test "a drop at rest under an open skylight doesn't hover there" {
   world.windows.set_all(true)
   expect staging.finishes_within(edit world, 600)
 }
+
+test "water seeps between floors only down or up the stairwell and the lift shaft" {
+  (floor, watered) = (each(1..tower.floor_count), each(0, 1))
+  for column in 0..tower.columns {
+    (x, boards) = (tower.tile_middle(column), tower.floor_y(floor))
+    above = Drop.at(x, boards - 3.0) else continue
+    below = Drop.at(x, boards + 11.0) else continue
+    var drops = [above, below]
+    drops[watered].thinness = 1.0
+    jostle(edit drops)
+    expect (drops[1 - watered].thinness > 0.0) == (184.0 < x < 208.0 or 336.0 < x < 376.0)
+  }
+}
