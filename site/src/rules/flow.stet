@@ -53,8 +53,14 @@ fn interact(edit drops: [Drop], pair: Pair) {
   drops[pair.second].push(push * pair.x, push * pair.y)
 
   seepage = (drops[pair.first].thinness - drops[pair.second].thinness) * pair.closeness * 0.02
+  if seepage == 0.0 or has_slab_between(drops[pair.first], drops[pair.second]) { return }
   drops[pair.first].thinness -= seepage
   drops[pair.second].thinness += seepage
+}
+
+// Neighbors are less than two tiles apart, so a slab that's between them covers the midpoint.
+fn has_slab_between(first: Drop, second: Drop) -> Bool {
+  tower.tile_at((first.x + second.x) / 2.0, (first.y + second.y) / 2.0) is :wall | :grille
 }
 
 fn push_between(first: Drop, second: Drop, pair: Pair) -> F64 {
