@@ -54,8 +54,16 @@ test "a spotless tower shines against the night, until some is poured back and b
   expect [100.0, 300.0, 500.0].sum(y => lightness(tab, -250.0, y)) < 3 * 90
   expect tower.rooms.all(room => lightness(tab, room.area.left + 5.0, room.area.top + 3.0) > 230)
 
-  // A click pours one drop. Its room is then 74% bright, so 20% ink lies over paper of 253.
+  // A drop in the stairwell darkens no room, and the report says where it is until it's out again.
   tab.click("Night")
+  click_at(tab, 150.0, 710.0)
+  expect tab.texts(css(".score")) == ["27 of 27 rooms lit"]
+  expect tab.is_visible("Every room is lit, but there’s still dark on the stairs or in the lift shaft.")
+  tab.click("Shut all windows")
+  work_until_spotless(tab)
+  expect tab.is_visible("Spotless. All of the dark is outside, being the night.")
+
+  // A click pours one drop. Its room is then 74% bright, so 20% ink lies over paper of 253.
   click_at(tab, 270.0, 380.0)
   wait(200ms)
   expect tab.texts(css(".score")) == ["26 of 27 rooms lit"]

@@ -1,23 +1,14 @@
 // The title, and how the job is going.
+import ./rules/news
 import ./rules/tower { room_count }
 import ./sandbox
 
-live news = {
-  if sandbox.tally.sky == sandbox.tally.total() {
-    "Spotless. All of the dark is outside, being the night."
-  } else if sandbox.open_windows == 0 {
-    "The dark has nowhere to go. Press a red window to let it out."
-  } else if sandbox.tally.dried > sandbox.tally.wet {
-    "It’s drying on. Water lifts a stain, and a desk lamp burns one."
-  } else {
-    "A room lights up when its last drop is gone. Pour in some help."
-  }
-}
+live latest = news.latest(sandbox.world.darkness, sandbox.world.windows)
 
 pub view Report() {
   <header class="slip report">
     <h1>"Mopping Up " <em>"the Dark"</em></h1>
-    <p class="news">{@news}</p>
+    <p class="news">{@latest.line}</p>
     <p class="score"><strong>"{sandbox.rooms_lit}"</strong> " of {room_count} rooms lit"</p>
     <Ledger/>
   </header>

@@ -12,6 +12,9 @@ pub fn Windows.toggle(edit self, window: Int) { @is_open[window] = not @is_open[
 pub fn Windows.set_all(edit self, is_open: Bool) { @is_open.fill(is_open) }
 pub fn Windows.open_count(self) -> Int { @is_open.count(is_open => is_open) }
 
+// The windows are numbered upward in pairs, so the skylights count as one above the top floor.
+pub fn Windows.lowest_open_floor(self) -> Int? { @is_open.find(true).map(window => window / 2) }
+
 // Whether a point is within 6 units of an open window, which is less than a tile. The figure is
 // written out so that the claims don't loosen if `exit_reach` grows.
 pub spec fn Windows.is_open_at(self, x: F64, y: F64) -> Bool {
