@@ -50,9 +50,10 @@ canvas:focus-visible { outline: none }
 h1 { margin: 0; font-size: 1.5rem; font-weight: 400; line-height: 1 }
 h1 em { display: block; font-size: 2.7rem; font-weight: 700; letter-spacing: -0.03em }
 
-.news { min-height: 2.6em; margin: 0.6rem 0; color: var(--vermilion); font-style: italic; line-height: 1.3 }
+.news, .room-for-news { min-height: 2.6em; margin: 0.6rem 0; color: var(--vermilion); font-style: italic; line-height: 1.3 }
 .score { margin: 0 0 0.4rem; white-space: nowrap }
 .score strong { font-size: 1.9rem; line-height: 1 }
+.totals, .room-for-news { display: none }
 
 .ledger { display: block; margin: 0; font-size: 0.92rem; line-height: 1.4; font-variant-numeric: lining-nums tabular-nums }
 .ledger div { display: flex; justify-content: space-between }
@@ -118,14 +119,29 @@ h1 em { display: block; font-size: 2.7rem; font-weight: 700; letter-spacing: -0.
   .slip { padding: 0.4rem 0.6rem; border-width: 0; border-radius: 0 }
   .report { display: grid; grid-template-columns: 1fr auto; align-items: baseline; align-content: start }
   h1, h1 em, .score strong { display: inline; font-size: 1.3rem }
-  .news { order: 1; grid-column: 1 / -1 }
-  .news, .advice, .score, .hint { min-height: 0; margin: 0.1rem 0; font-size: 0.88rem }
+  .bulletin { order: 1; grid-column: 1 / -1; display: grid; grid-template-columns: 1fr auto; column-gap: 0.4rem }
+  .totals { display: grid; align-content: start; margin: 0.1rem 0; font-size: 0.8rem; line-height: 1.3; white-space: nowrap }
+  .news, .room-for-news, .advice, .score, .hint { min-height: 0; margin: 0.1rem 0; font-size: 0.88rem }
   .advice { min-height: 2.6em; text-align: center }
   .ledger, .tools .shortcut { display: none }
   .tools { grid-template-columns: repeat(7, minmax(0, 1fr)); gap: 0 }
   .tools button { flex-direction: column; gap: 0.1rem; padding: 0.3rem 0; font-size: 0.75rem; white-space: nowrap; border-radius: 0.5rem }
   .controls { justify-content: center; padding-top: 0 }
   .controls .windows { width: auto }
+
+  /* The picture would move if the report grew. So each figure has a set width, and all the lines
+     of news lie unseen under the present one. */
+  .score strong, .totals b { display: inline-block; text-align: right; font-variant-numeric: lining-nums tabular-nums }
+  .score strong { width: 2ch }
+  .totals b { width: 4.5ch }
+  .news, .room-for-news { grid-area: 1 / 1 }
+  .room-for-news { display: block; visibility: hidden }
+  .room-for-news::before { content: attr(data-line) }
+}
+
+/* The longest news still takes only two lines on most phones. */
+@media (max-width: 25rem) {
+  .news, .room-for-news { font-size: 0.8rem }
 }
 
 /* A phone on its side has the bars next to the picture. */

@@ -1,5 +1,5 @@
 // The title, and how the job is going.
-import ./rules/news
+import ./rules/news { News }
 import ./rules/tower { room_count }
 import ./sandbox
 
@@ -8,10 +8,24 @@ live latest = news.latest(sandbox.world.darkness, sandbox.world.windows)
 pub view Report() {
   <header class="slip report">
     <h1>"Mopping Up " <em>"the Dark"</em></h1>
-    <p class="news">{@latest.line}</p>
+    <div class="bulletin">
+      <p class="news">{@latest.line}</p>
+      for other in News.all {
+        <p class="room-for-news" data-line={other.line}></p>
+      }
+      <Totals/>
+    </div>
     <p class="score"><strong>"{sandbox.rooms_lit}"</strong> " of {room_count} rooms lit"</p>
     <Ledger/>
   </header>
+}
+
+// These show wherever the ledger doesn't.
+view Totals() {
+  <p class="totals">
+    <span><b>{sandbox.tally.in_tower().with_commas()}</b> " in the tower"</span>
+    <span><b>{sandbox.tally.sky.with_commas()}</b> " in the sky"</span>
+  </p>
 }
 
 view Ledger() {

@@ -1,5 +1,5 @@
-import test_tabs { css }
-import ./helpers { click_at, open_tower }
+import test_tabs { BrowserTab, css, wait }
+import ./helpers { click_at, drops, open_tower }
 
 with test_tabs
 
@@ -17,4 +17,61 @@ test "the report says that the dark is below a skylight, until a lobby window is
   click_at(tab, 4.0, 688.0)
   expect tab.texts(css(".news"))
     == ["The dark has nowhere to go. Press a red window to let it out."]
+}
+
+test "a small screen shows the drops in the tower and the sky, and the picture stays put" {
+  set_time_limit(5m)
+  tab = open_tower()
+  (width, height) = each((1024, 768), (390, 844), (844, 390))
+  tab.resize(width, height)
+  expect tab.is_visible("4,663 in the tower") and tab.is_visible("0 in the sky")
+  stage = tab.bounding_box(css("canvas"))
+
+  tab.click("Open all windows")
+  wait(8s)
+  tab.click("Pause")
+  tab.screenshot("totals-{width}")
+  expect tab.bounding_box(css("canvas")) == stage
+  shown = tab.texts(css(".totals span"))
+
+  tab.resize(1200, 892)
+  sky = drops(tab, "Night sky")
+  expect 1000 < sky < 4663
+  expect shown == ["{(4663 - sky).with_commas()} in the tower", "{sky.with_commas()} in the sky"]
+}
+
+// Where the picture is in windows on both sides of each breakpoint, and of each line's wrapping.
+fn places_of_picture(tab: BrowserTab) -> List<(F64, F64, F64, F64)> {
+  [320, 340, 375, 400, 401, 480, 560, 620, 1024, 1025].flat_map(width => {
+    [180, 576, 577, 900].map(height => {
+      tab.resize(width, height)
+      expect tab.is_visible(css(".totals")) != tab.is_visible(css(".ledger"))
+      stage = tab.bounding_box(css("canvas"))
+      (stage.x, stage.y, stage.width, stage.height)
+    })
+  })
+}
+
+test "a window of any shape has the ledger or the totals, and the longest line moves nothing" {
+  set_time_limit(5m)
+  tab = open_tower()
+  before = places_of_picture(tab)
+  tab.resize(1200, 892)
+  click_at(tab, 80.0, 4.0)
+  expect tab.is_visible(News.too_low.line)
+  expect places_of_picture(tab) == before
+}
+
+test "the totals cost the picture a line of text at most" {
+  set_time_limit(120s)
+  tab = open_tower()
+
+  // The last number is the picture's height with no totals. A line is 18.3 pixels.
+  for (width, height, bare) in [
+    (1024, 768, 557.1), (430, 932, 721.1), (390, 844, 633.1), (375, 667, 456.1), (320, 568, 338.8),
+    (844, 390, 390.0),
+  ] {
+    tab.resize(width, height)
+    expect tab.bounding_box(css("canvas")).height >= bare - 18.3
+  }
 }

@@ -11,11 +11,13 @@ pub data Tally {
   sky: Int = 0,
 }
 
-pub fn Tally.total(self) -> Int { @wet + @dried + @foam + @soot + @waxed + @on_staff + @sky }
+pub fn Tally.in_tower(self) -> Int { @wet + @dried + @foam + @soot + @waxed + @on_staff }
+pub fn Tally.total(self) -> Int { @in_tower() + @sky }
 
 pub fn Tally.new(dark: Darkness) -> Tally {
   // No drop is left off the list, or counted twice.
   claim result.total() == darkness.total
+  claim result.in_tower() == dark.drops.size
 
   // Each heading has the drops that are in its forms.
   claim result.wet == dark.drops.count(drop => drop.form == :wet)
