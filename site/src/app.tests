@@ -58,7 +58,9 @@ test "a spotless tower shines against the night, until some is poured back and b
   tab.click("Night")
   click_at(tab, 150.0, 710.0)
   expect tab.texts(css(".score")) == ["27 of 27 rooms lit"]
-  expect tab.is_visible("Every room is lit, but there’s still dark on the stairs or in the lift shaft.")
+  expect tab.is_visible(
+    "Every room is lit, but there’s still dark on the stairs or in the lift shaft."
+  )
   tab.click("Shut all windows")
   work_until_spotless(tab)
   expect tab.is_visible("Spotless. All of the dark is outside, being the night.")
