@@ -145,6 +145,11 @@ test "each room is shaded by its own ink, and only a clean one shines out of its
     expect if ink == 0 { seen > 230 } else { F64(seen).is_near(shade_for(ink), 1.5) }
   }
 
+  for number, room in tower.rooms {
+    expect helpers.has_ring(tab, room.area.middle_x(), room.area.middle_y())
+      == (1 <= ink_for_rooms[number] <= 5)
+  }
+
   // Those are the west windows of floors 0 and 8, the east one of floor 2, and the west skylight.
   for number, opening in tower.openings {
     expect has_beam(tab, opening) == [0, 16, 5, 18].has(number)

@@ -42,6 +42,13 @@ pub fn is_red(tab: BrowserTab, x: F64, y: F64) -> Bool {
   seen.r > seen.g + 100
 }
 
+// Whether there's red on both sides of a drop that has just been poured at this point. A cleaner's
+// cap is too narrow to pass for that.
+pub fn has_ring(tab: BrowserTab, x: F64, y: F64) -> Bool {
+  reds = List.filled_by(19, step => x - 18.0 + 2.0 * F64(step)).filter(at => is_red(tab, at, y))
+  (reds.last() else x) - (reds.first() else x) >= 14.0
+}
+
 pub fn rooms_lit(tab: BrowserTab) -> Int {
   tab.texts(css(".score strong"))[0].to_int() else panic("that isn't a number")
 }

@@ -1,6 +1,7 @@
 // Puts the whole picture together, from back to front.
 import browser
 import ../rules/sky { Sky }
+import ../rules/specks
 import ../rules/tower { Area }
 import ../rules/world { World }
 import ./brush { Pen, Point }
@@ -14,6 +15,7 @@ import ./ink
 import ./lettering
 import ./lift_car
 import ./lighting
+import ./marks
 import ./night
 import ./night_sheet { NightSheet }
 import ./shutters
@@ -75,6 +77,7 @@ pub fn Scene.paint(edit self, world: World, brightness: [Int]) {
   for prop in world.props { help.paint_prop(@pen, prop) }
   help.paint_splashes(@pen, world.splashes)
   @paint_words(world)
+  marks.paint_rings(@pen, specks.last(world.darkness.drops))
 }
 
 // A target in red and white, which shows against both ink and paper.

@@ -24,10 +24,10 @@ pub proof fn less_ink_is_brighter(less: Int, more: Int) {
   claim brightness(less) > brightness(more)
 }
 
-spec fn is_in(drop: Drop, room: Int) -> Bool { tower.room_at(drop.x, drop.y) == some(room) }
+pub spec fn is_in(drop: Drop, room: Int) -> Bool { tower.room_at(drop.x, drop.y) == some(room) }
 
 // Every form of ink counts, even what's on someone's shoes.
-fn ink_by_room(drops: [Drop]) -> List<Int> {
+pub fn ink_by_room(drops: [Drop]) -> List<Int> {
   claim result.size == room_count
   claim every room in 0..room_count { result[room] == drops.count(drop => is_in(drop, room)) }
 
