@@ -3,15 +3,12 @@ import icons { Icon }
 import widgets/dialog
 import widgets/shortcuts { Command }
 import ./rules/hand { Tool }
-import ./rules/tower
 import ./sandbox
 import ./tray
 
 type Order = choose(Tool) | swing_windows | pause
 
 var listener = shortcuts.Listener()
-
-live are_all_open = sandbox.open_windows == tower.window_count
 
 fn commands() -> List<Command<Order>> {
   Tool.all.map(tool => Command {
@@ -33,7 +30,7 @@ pub fn press_key(event: KeyEvent) {
 fn carry_out(order: Order) {
   match order {
     :choose(tool) => sandbox.choose(tool)
-    :swing_windows => sandbox.set_all_windows(not @are_all_open)
+    :swing_windows => sandbox.set_all_windows(not sandbox.are_all_open)
     :pause => sandbox.toggle_pause()
   }
 }
@@ -59,7 +56,7 @@ pub view Controls() {
       data-tip-keys="W"
       on.click={carry_out(:swing_windows)}
     >
-      if @are_all_open { "Shut all windows" } else { "Open all windows" }
+      if sandbox.are_all_open { "Shut all windows" } else { "Open all windows" }
     </button>
     <button
       class="ghost icon"

@@ -11,7 +11,7 @@ pub var is_paused = false
 pub live tally = Tally(@world.darkness)
 pub live brightness = light.by_room(@world.darkness)
 pub live rooms_lit = @brightness.count(level => level == light.fully_lit)
-pub live open_windows = @world.windows.open_count()
+pub live are_all_open = @world.windows.are_all_open()
 
 fn new_world() -> World { World(Random.below(1_000_000)) }
 

@@ -59,7 +59,8 @@ fn press(event: PointerEvent) {
 
 fn follow(event: PointerEvent) {
   (x, y) = place_of(event)
-  @is_over_window = windows.pressed_at(x, y) is not none
+  @is_over_window = windows.pressed_at(x, y) is some(number)
+    and not sandbox.world.windows.is_painted_shut(number)
   if @pressing == Presser.pointer(event.id) { sandbox.move_hand(x, y) }
 }
 

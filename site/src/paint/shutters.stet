@@ -1,12 +1,26 @@
 // The windows, which are red because they're the first thing to press.
 import browser
 import math { pi }
-import ../rules/tower { Opening }
+import ../rules/tower { Area, Opening }
 import ../rules/windows { Windows }
-import ./brush { Pen, area }
+import ./brush { Pen, area, at }
 
 pub fn paint(pen: Pen, windows: Windows) {
-  for number, opening in tower.openings { paint_shutter(pen, opening, windows.is_open[number]) }
+  for number, opening in tower.openings {
+    if windows.is_painted_shut(number) {
+      paint_over(pen, opening.area)
+    } else {
+      paint_shutter(pen, opening, windows.is_open[number])
+    }
+  }
+}
+
+// One that's painted shut is gray and crossed out, so that it doesn't ask to be pressed.
+fn paint_over(pen: Pen, pane: Area) {
+  Area { left, top, right, bottom } = pane.grown(1.5)
+  brush.panel(pen, pane.grown(1.5), brush.gray)
+  brush.line(pen, at(left, top), at(right, bottom), 1.8)
+  brush.line(pen, at(right, top), at(left, bottom), 1.8)
 }
 
 // Each shutter is drawn as if it faced east and hung from a hinge at the origin.

@@ -1,16 +1,46 @@
-// Which windows are open.
+// Which windows are open, and which never can be.
 import ./drop { Drop }
 import ./tower { Facing, window_count }
 
 // A drop that comes this near to an open window goes out of it.
 const exit_reach = 6.0
 
-pub type Windows { pub readonly is_open: [Bool; window_count] }
+pub type Windows { pub readonly is_open: [Bool; window_count], pub readonly only_skylights: Bool }
+  // Nothing opens a window that's painted shut.
+  claim every window in 0..window_count {
+    if @only_skylights and @is_open[window] { tower.openings[window].facing == :up }
+  }
 
-pub fn Windows.new() -> Windows { Windows { is_open: [false; window_count] } }
-pub fn Windows.toggle(edit self, window: Int) { @is_open[window] = not @is_open[window] }
-pub fn Windows.set_all(edit self, is_open: Bool) { @is_open.fill(is_open) }
-pub fn Windows.open_count(self) -> Int { @is_open.count(is_open => is_open) }
+// With `only_skylights`, all the others are painted shut.
+pub fn Windows.new(only_skylights: Bool = false) -> Windows {
+  Windows { is_open: [false; window_count], only_skylights }
+}
+
+pub fn Windows.is_painted_shut(self, window: Int) -> Bool {
+  @only_skylights and tower.openings[window].facing != :up
+}
+
+pub fn Windows.toggle(edit self, window: Int) {
+  if not @is_painted_shut(window) { @is_open[window] = not @is_open[window] }
+}
+
+pub fn Windows.set_all(edit self, is_open: Bool) {
+  claim @only_skylights == old @only_skylights
+  claim every window in 0..window_count {
+    @is_open[window] == (is_open and not @is_painted_shut(window))
+  }
+
+  for window in 0..window_count {
+    if @is_open[window] != is_open { @toggle(window) }
+  }
+}
+
+// Whether there's none left to open.
+pub fn Windows.are_all_open(self) -> Bool {
+  var opened = self
+  opened.set_all(true)
+  opened.is_open == @is_open
+}
 
 // The windows are numbered upward in pairs, so the skylights count as one above the top floor.
 pub fn Windows.lowest_open_floor(self) -> Int? { @is_open.find(true).map(window => window / 2) }

@@ -57,10 +57,11 @@ pub fn World.press(edit self, tool: Tool, x: F64, y: F64) {
   claim @darkness.drops.size <= old @darkness.drops.size + (if tool == :night { 1 } else { 0 })
   claim every index, was in old @darkness.drops { @darkness.drops[index].is_where(was) }
 
-  // It swings the window that it's on, and no other.
+  // It swings the window that it's on, unless that's painted shut, and no other.
+  claim @windows.only_skylights == old @windows.only_skylights
   claim every window in 0..tower.window_count {
     (@windows.is_open[window] != old @windows.is_open[window])
-      == (windows.pressed_at(x, y) == some(window))
+      == (windows.pressed_at(x, y) == some(window) and not @windows.is_painted_shut(window))
   }
 
   @release()
