@@ -14,6 +14,8 @@ pub table Tool | pours: Supply? | drops: props.Kind? {
   night        | none           | none
 }
 
+pub fn Tool.is_poured(self) -> Bool { @pours is not none or self == :night }
+
 const glove_reach = 26.0
 
 // `vx` and `vy` are smoothed over a few ticks, since a pointer moves in fits. `holding` is the

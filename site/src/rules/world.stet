@@ -1,6 +1,7 @@
 // The whole sandbox, and what happens in it at each tick.
 import ./chatter { Remark }
 import ./crew
+import ./cupboard { Cupboard }
 import ./darkness { Darkness }
 import ./dice { Dice }
 import ./draft
@@ -23,6 +24,7 @@ pub data World {
   dice: Dice,
   people: List<Person> = [],
   windows: Windows = Windows(),
+  cupboard: Cupboard = Cupboard(),
   splashes: List<Splash> = [],
   props: List<Prop> = [],
   remarks: List<Remark> = [],
@@ -64,15 +66,29 @@ pub fn World.press(edit self, tool: Tool, x: F64, y: F64) {
       == (windows.pressed_at(x, y) == some(window) and not @windows.is_painted_shut(window))
   }
 
+  // It pours one splash, brings back one drop or drops one thing at most, and pays for that.
+  claim @cupboard.is_within(old @cupboard)
+  claim @splashes.size <= old @splashes.size + 1 and @props.size <= old @props.size + 1
+  claim @cupboard.has_paid_for(tool, old @cupboard)
+    or (identical(@splashes, old @splashes)
+      and identical(@props, old @props)
+      and @darkness.drops.size == old @darkness.drops.size)
+
+  // Windows are free, and a supply that has run out does nothing.
+  claim if windows.pressed_at(x, y) is not none or not old @cupboard.has(tool) {
+    identical(self, World { ..old self, hand: none, people: @people, windows: @windows })
+  }
+
   @release()
   if windows.pressed_at(x, y) is some(window) { return @windows.toggle(window) }
+  if not @cupboard.has(tool) { return }
   var pressed = Hand { tool, x, y }
   if tool == :glove { pressed.grab(edit @people) }
   @hand = pressed
-  if tool.drops is some(kind) { props.add(edit @props, kind, x, y) }
+  if tool.drops is some(kind) and @cupboard.spend(tool, 1) { props.add(edit @props, kind, x, y) }
 
   // A tap can be over before the next tick.
-  @use_tool()
+  @use_tool(cupboard.cost_of_a_tap)
 }
 
 pub fn World.move_hand(edit self, x: F64, y: F64) {
@@ -91,10 +107,12 @@ pub fn World.release(edit self) {
   if @hand.take() is some(held) { held.let_go(edit @people) }
 }
 
-fn World.use_tool(edit self) {
+// `cost` is what a pour takes from the cupboard.
+fn World.use_tool(edit self, cost: Size) {
   claim every number, earlier in old @people { is_not_set_back(@people[number], earlier) }
 
   edit held = @hand else return
+  if held.tool.is_poured() and not @cupboard.spend(held.tool, cost) { return }
   if held.tool.pours is some(supply) { @splashes.push(Splash(supply, held.x, held.y, edit @dice)) }
   if held.tool == :night { @darkness.pour_back(held.x, held.y, edit @dice) }
   if held.tool == :glove {
@@ -132,8 +150,15 @@ pub fn World.advance(edit self) {
   claim @has_crew_of(old self)
   claim every number, earlier in old @people { @people[number].is_recovering_from(earlier) }
 
+  // It adds one splash or one drop at most, which is paid for, and no lamp or peel.
+  claim @cupboard.is_within(old @cupboard)
+  claim @splashes.size <= old @splashes.size + 1 and @props.size <= old @props.size
+  claim if @splashes.size > old @splashes.size or @darkness.drops.size > old @darkness.drops.size {
+    old @hand is some(held) and @cupboard.has_paid_for(held.tool, old @cupboard)
+  }
+
   spec before = @darkness.drops
-  @use_tool()
+  @use_tool(1)
   @lift.advance(edit @dice)
   meet_hazards(edit @people, @lift, @splashes, edit @props)
   @stir()
