@@ -34,6 +34,14 @@ pub fn hire(edit dice: Dice) -> List<Person> {
   crew
 }
 
+// Lines everyone up in the lobby's middle room.
+pub fn gather_in_lobby(edit crew: [Person]) {
+  for number in 0..crew.size {
+    crew[number] = Person(crew[number].role, 0, tower.stairs_right + 12.0 * F64(number + 1))
+    if number % 2 == 0 { crew[number].turn_round() }
+  }
+}
+
 pub fn advance(edit crew: [Person], edit drops: [Drop], windows: Windows, edit dice: Dice) {
   claim every number, earlier in old crew { crew[number].is_recovering_from(earlier) }
 

@@ -20,7 +20,9 @@ pub fn Darkness.new(take drops: List<Drop>) -> Darkness {
   Darkness { sky: Sky(total - drops.size), drops }
 }
 
-pub fn Darkness.brim_full(edit dice: Dice) -> Darkness {
+pub fn Darkness.brim_full(edit dice: Dice) -> Darkness { Darkness(drop_for_each_tile(edit dice)) }
+
+pub fn drop_for_each_tile(edit dice: Dice) -> List<Drop> {
   var drops = List<Drop>()
   for row in 0..tower.rows {
     for column in 0..tower.columns {
@@ -32,7 +34,7 @@ pub fn Darkness.brim_full(edit dice: Dice) -> Darkness {
     }
   }
 
-  Darkness(drops)
+  drops
 }
 
 pub fn Darkness.stir(edit self, change: fn(edit [Drop])) {

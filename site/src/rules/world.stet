@@ -32,9 +32,11 @@ pub data World {
   lift: Lift = Lift(4),
 }
 
-pub fn World.new(seed: Int) -> World {
+// The tower is brim full, unless it's given its ink.
+pub fn World.new(seed: Int, take ink: List<Drop>? = none) -> World {
   var dice = Dice(seed)
-  World { darkness: Darkness.brim_full(edit dice), people: crew.hire(edit dice), dice }
+  dark = if take ink is some(drops) { Darkness(drops) } else { Darkness.brim_full(edit dice) }
+  World { darkness: dark, people: crew.hire(edit dice), dice }
 }
 
 // Nobody has been lost, added or given another job.
