@@ -1,0 +1,181 @@
+// Free play, or one try at a shift. The page can only reach the tower through a Game, which keeps
+// the clock and gives the result.
+import ./hand { Tool }
+import ./shift { Shift }
+import ./tower
+import ./world { World }
+
+pub type Stage = at_card | under_way | won | lost
+
+// `ticks` is the time that has gone, and `ticks_held` is how long the goal has been kept up.
+pub type Attempt {
+  pub readonly shift: Shift,
+  pub readonly stage: Stage = :at_card,
+  pub readonly ticks: Int = 0,
+  pub readonly ticks_held: Int = 0,
+}
+  claim 0 <= @ticks_held <= @ticks <= @shift.deadline()
+  claim match @stage {
+    :at_card => @ticks == 0
+    :under_way => @ticks < @shift.deadline()
+    :won => @ticks > 0 and @ticks_held >= @shift.ticks_to_hold()
+    :lost => @ticks == @shift.deadline()
+  }
+
+pub fn Attempt.is_over(self) -> Bool { @stage is :won | :lost }
+pub fn Attempt.ticks_left(self) -> Int { @shift.deadline() - @ticks }
+
+// A tick counts as held only if the goal was met at both ends of it.
+fn Attempt.count_tick(edit self, was_met: Bool, is_met: Bool) {
+  proved require @stage == :under_way
+
+  @ticks += 1
+  @ticks_held = if was_met and is_met { @ticks_held + 1 } else { 0 }
+  if is_met and @ticks_held >= @shift.ticks_to_hold() {
+    @stage = :won
+  } else if @ticks == @shift.deadline() {
+    @stage = :lost
+  }
+}
+
+// Free play has no `attempt`. A game `is_touched` once the player has done anything to the tower.
+pub type Game {
+  pub readonly world: World,
+  pub readonly attempt: Attempt? = none,
+  pub readonly is_paused: Bool = false,
+  is_under_dialog: Bool = false,
+  is_touched: Bool = false,
+}
+  // No window that the shift has painted shut is open, and there's never more than was issued.
+  claim if @attempt is some(attempt) {
+    @world.windows.only_skylights == attempt.shift.only_skylights
+      and (every tool: Tool {
+        @world.cupboard.left_of(tool).is_within(shift.issued(attempt.shift, tool))
+      })
+  }
+  // Nothing is held while the clock is stopped, so there's nothing to drag or let go of.
+  claim if @is_off_the_clock() { @world.hand is none }
+
+pub fn Game.free_play(seed: Int) -> Game { Game { world: World(seed) } }
+
+pub fn Game.at_card_of(shift: Shift) -> Game {
+  Game { world: shift.first_world(), attempt: Attempt { shift } }
+}
+
+pub fn Game.shift(self) -> Shift? { @attempt?.shift }
+
+// Whether there's anything to lose by leaving.
+pub fn Game.is_under_way(self) -> Bool {
+  if @attempt is some(attempt) { attempt.stage == :under_way } else { @is_touched }
+}
+
+// Free play has no clock to be off.
+fn Game.is_off_the_clock(self) -> Bool {
+  @attempt is some(attempt) and (attempt.stage != :under_way or @is_paused or @is_under_dialog)
+}
+
+// A gesture would end a pause, but nothing else that stops the clock.
+fn Game.is_out_of_reach(self) -> Bool {
+  @attempt is some(attempt) and (attempt.stage != :under_way or @is_under_dialog)
+}
+
+pub fn Game.dismiss_card(edit self) {
+  claim identical(@world, old @world)
+  claim old @attempt?.stage == some(Stage.at_card) or identical(self, old self)
+
+  if edit @attempt is some(attempt) and attempt.stage == :at_card { attempt.stage = :under_way }
+}
+
+pub fn Game.toggle_pause(edit self) {
+  claim identical(@attempt, old @attempt)
+  claim if old @is_off_the_clock() { identical(@world, old @world) }
+
+  if @attempt is not none { @release() }
+  @is_paused = not @is_paused
+}
+
+pub fn Game.set_under_dialog(edit self, is_under_dialog: Bool) {
+  claim identical(@attempt, old @attempt)
+  claim if old @is_off_the_clock() { identical(@world, old @world) }
+
+  if @attempt is not none { @release() }
+  @is_under_dialog = is_under_dialog
+}
+
+// A press ends a pause, since nothing would seem to happen otherwise.
+pub fn Game.press(edit self, tool: Tool, x: F64, y: F64) {
+  claim if @is_off_the_clock() { identical(self, old self) }
+  claim @attempt?.stage == old @attempt?.stage and @attempt?.ticks == old @attempt?.ticks
+
+  if @is_out_of_reach() { return }
+  @is_paused = false
+  @is_touched = true
+  @world.press(tool, x, y)
+  if edit @attempt is some(attempt) and not attempt.shift.is_met_by(@world.darkness) {
+    attempt.ticks_held = 0
+  }
+}
+
+pub fn Game.set_all_windows(edit self, is_open: Bool) {
+  claim if @is_off_the_clock() { identical(self, old self) }
+  claim identical(@attempt, old @attempt)
+
+  if @is_out_of_reach() { return }
+  if @attempt is not none { @is_paused = false }
+  @is_touched = true
+  @world.windows.set_all(is_open)
+}
+
+pub fn Game.move_hand(edit self, x: F64, y: F64) {
+  claim if old @is_off_the_clock() { identical(self, old self) }
+  claim identical(@attempt, old @attempt)
+
+  @world.move_hand(x, y)
+}
+
+pub fn Game.release(edit self) {
+  claim if old @is_off_the_clock() { identical(self, old self) }
+  claim identical(@attempt, old @attempt)
+
+  @world.release()
+}
+
+pub fn Game.advance(edit self) {
+  // Until the result, the tower moves only if the clock does.
+  claim if old @attempt is some(was) and not was.is_over() {
+    if old @is_off_the_clock() {
+      identical(self, old self)
+    } else {
+      @attempt is some(now) and now.shift == was.shift and now.ticks == was.ticks + 1
+    }
+  }
+
+  // A shift is won the moment that its goal is met, and is otherwise lost at its deadline.
+  claim if old @attempt is some(was) and not old @is_off_the_clock() and @attempt is some(now) {
+    is_met = now.shift.is_met_by(@world.darkness)
+    is_kept_up = is_met and was.shift.is_met_by(old @world.darkness)
+    now.ticks_held == (if is_kept_up { was.ticks_held + 1 } else { 0 })
+      and (now.stage == :won) == (is_met and now.ticks_held >= now.shift.ticks_to_hold())
+      and (now.stage == :lost) == (now.stage != :won and now.ticks == now.shift.deadline())
+  }
+
+  // The result is final, and so is the ink that it was given for.
+  claim if old @attempt is some(was) and was.is_over() {
+    identical(@attempt, old @attempt)
+      and identical(@world.darkness.drops, old @world.darkness.drops)
+  }
+
+  if @is_paused { return }
+  edit attempt = @attempt else return @world.advance()
+  if @is_under_dialog or attempt.stage == :at_card { return }
+  if attempt.is_over() {
+    // With no ink to spoil the picture, the crew can cheer.
+    if @world.darkness.drops.is_empty() { @world.advance() }
+    return
+  }
+
+  was_met = attempt.shift.is_met_by(@world.darkness)
+  @world.advance()
+  attempt.count_tick(was_met, attempt.shift.is_met_by(@world.darkness))
+  if attempt.is_over() { @world.release() }
+}

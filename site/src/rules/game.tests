@@ -1,0 +1,123 @@
+import ./darkness { Darkness }
+import ./drop
+
+fn started(shift: Shift) -> Game {
+  var game = Game.at_card_of(shift)
+  game.dismiss_card()
+  game
+}
+
+fn run(edit game: Game, ticks: Int) {
+  for _ in 0..ticks { game.advance() }
+}
+
+fn attempt_of(game: Game) -> Attempt { game.attempt else panic("this is free play") }
+
+// Lights Out with no crew, so that ink stays where it's put.
+fn unstaffed() -> Game {
+  var game = started(:lights_out)
+  game.world.people.clear()
+  game
+}
+
+fn darken(edit game: Game, room: Int) {
+  area = tower.rooms[room].area
+  game.press(:night, area.middle_x(), area.middle_y())
+  game.release()
+}
+
+fn darken_marked_rooms(edit game: Game) {
+  for room in [5, 10, 15] { darken(edit game, room) }
+}
+
+test "nothing happens in a shift at its card or under a dialog" {
+  var game = Game.at_card_of(each(Shift.all))
+  if each(true, false) {
+    game.dismiss_card()
+    game.set_under_dialog(true)
+  }
+
+  before = copy game
+  for tool in Tool.all { game.press(tool, 250.0, 690.0) }
+  game.set_all_windows(true)
+  run(edit game, 10)
+  expect game == before
+}
+
+test "a pause lets go of whoever is held, so they can't be carried off the clock" {
+  var game = started(:rush_job)
+  game.press(:glove, game.world.people[0].x, 700.0)
+  expect game.world.people[0].activity == :dangling
+  game.toggle_pause()
+  paused = copy game
+  game.move_hand(250.0, 100.0)
+  run(edit game, 10)
+  game.release()
+  expect game == paused and game.world.people[0].activity == :tumbling
+}
+
+test "a press or swinging the windows starts a paused shift's clock again" {
+  var game = started(:bubble_bath)
+  game.toggle_pause()
+  if each(true, false) { game.press(:soap, 250.0, 690.0) } else { game.set_all_windows(true) }
+  run(edit game, 10)
+  expect attempt_of(game).ticks == 10
+}
+
+test "one drop in an unmarked room sends nine seconds back to zero" {
+  var game = unstaffed()
+  darken_marked_rooms(edit game)
+  run(edit game, 9 * 60)
+  expect attempt_of(game).ticks_held == 9 * 60
+
+  darken(edit game, 0)
+  expect attempt_of(game).ticks_held == 0
+  run(edit game, 2 * 60)
+  expect attempt_of(game).ticks_held == 0 and attempt_of(game).stage == :under_way
+}
+
+test "ten seconds that end exactly at the deadline win, and any later ten lose" {
+  (first_tick, stage) = each((50 * 60, Stage.won), (50 * 60 + 1, Stage.lost))
+  var game = unstaffed()
+  run(edit game, first_tick)
+  darken_marked_rooms(edit game)
+  run(edit game, 60 * 60 - first_tick - 1)
+  expect attempt_of(game).stage == :under_way
+  run(edit game, 1)
+  expect attempt_of(game).stage == stage and attempt_of(game).ticks_left() == 0
+}
+
+test "a last drop that leaves on the last tick wins, and one that's a tick later loses" {
+  (ticks_left, stage) = each((1, Stage.won), (0, Stage.lost))
+  var game = started(:rush_job)
+  game.world.people.clear()
+  game.world.darkness = Darkness([drop.Drop.at(12.0, 688.0) else panic("that's in a wall")])
+  game.attempt = Attempt { ..attempt_of(game), ticks: 150 * 60 - 1 }
+  run(edit game, 1 - ticks_left)
+  game.set_all_windows(true)
+  run(edit game, 60)
+  expect attempt_of(game).stage == stage and attempt_of(game).ticks == 150 * 60
+}
+
+test "a result is final, and the ink stays as it was" {
+  var game = unstaffed()
+  darken_marked_rooms(edit game)
+  game.press(:wax, -100.0, 0.0)
+  run(edit game, 10 * 60)
+  finished = copy game
+  expect attempt_of(game).stage == :won and not game.is_under_way()
+
+  darken(edit game, 0)
+  game.set_all_windows(true)
+  game.dismiss_card()
+  run(edit game, 60 * 60)
+  expect game == finished
+}
+
+test "free play is under way once it's touched, and a shift once its card is dismissed" {
+  var free = Game.free_play(1)
+  run(edit free, 1)
+  expect not free.is_under_way() and not Game.at_card_of(:rush_job).is_under_way()
+  if each(true, false) { free.press(:water, 250.0, 690.0) } else { free.set_all_windows(true) }
+  expect free.is_under_way() and started(:rush_job).is_under_way()
+}
