@@ -2,7 +2,6 @@
 // the clock and gives the result.
 import ./hand { Tool }
 import ./shift { Shift }
-import ./tower
 import ./world { World }
 
 pub type Stage = at_card | under_way | won | lost

@@ -1,5 +1,6 @@
 import ./darkness { Darkness }
 import ./drop
+import ./tower
 
 fn started(shift: Shift) -> Game {
   var game = Game.at_card_of(shift)
@@ -27,7 +28,7 @@ fn darken(edit game: Game, room: Int) {
 }
 
 fn darken_marked_rooms(edit game: Game) {
-  for room in [5, 10, 15] { darken(edit game, room) }
+  for room in [3, 11, 16] { darken(edit game, room) }
 }
 
 test "nothing happens in a shift at its card or under a dialog" {

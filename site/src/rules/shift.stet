@@ -23,9 +23,9 @@ pub table Shift | title: Str | seconds: Int | seconds_to_hold: Int | only_skylig
 claim every shift: Shift { 0 < shift.seconds <= 4 * 60 }
 
 pub table issued(shift: Shift, tool: Tool) -> Allowance {
-  :bubble_bath  | :soap  => :only(60 * ticks_per_second)
+  :bubble_bath  | :soap  => :only(90 * ticks_per_second)
   :last_tuesday | :lamp  => :only(30)
-  :rush_job     | :water => :only(20 * ticks_per_second)
+  :rush_job     | :water => :only(30 * ticks_per_second)
   :rush_job     | :glove => :unlimited
   :lights_out   | :night => :only(3 * ticks_per_second)
   :lights_out   | :wax   => :only(5 * ticks_per_second)
@@ -41,8 +41,8 @@ pub table first_tool(shift: Shift) -> Tool {
   :lights_out   => :night
 }
 
-// Each of these rooms has a cleaner standing in it.
-pub fn Shift.is_marked(self, room: Int) -> Bool { self == :lights_out and room is 5 | 10 | 15 }
+// Each is along the floor from a cleaner, which leaves just time to wax its ink down.
+pub fn Shift.is_marked(self, room: Int) -> Bool { self == :lights_out and room is 3 | 11 | 16 }
 
 pub fn Shift.deadline(self) -> Int { @seconds * ticks_per_second }
 pub fn Shift.ticks_to_hold(self) -> Int { @seconds_to_hold * ticks_per_second }

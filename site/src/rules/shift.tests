@@ -36,7 +36,7 @@ test "each shift has just the supplies and the windows that its job names" {
 }
 
 test "Lights Out wants ink in each marked room and no other, and doesn't mind the stairs" {
-  marked = puddle(1, 420.0, 1, 1) + puddle(3, 250.0, 1, 1) + puddle(5, 100.0, 1, 1)
+  marked = puddle(1, 100.0, 1, 1) + puddle(3, 420.0, 1, 1) + puddle(5, 250.0, 1, 1)
   expect Shift.lights_out.is_met_by(Darkness(marked))
   expect Shift.lights_out.is_met_by(Darkness(marked + puddle(2, 150.0, 1, 1)))
   expect not Shift.lights_out.is_met_by(Darkness(marked[1..]))
