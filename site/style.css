@@ -106,6 +106,25 @@ h1 em { display: block; font-size: 2.7rem; font-weight: 700; letter-spacing: -0.
 .tool-peel { --daub: #f4e77e }
 .tool-night { --daub: #b3b5d6 }
 
+/* The list of shifts and a shift's first card. */
+dialog.sheet { width: min(28rem, 100vw - 1.5rem); max-width: none; max-height: calc(100dvh - 1rem); padding: 1rem 1.25rem; color: var(--ink) }
+.sheet > * { margin: 0 }
+.sheet h2 { font-size: 1.6rem; font-style: italic; font-weight: 700; line-height: 1.1 }
+.sheet header, .sheet footer { display: flex; align-items: center; justify-content: space-between; gap: 0.5rem }
+.sheet blockquote { margin: 0; padding: 0; border: 0; color: inherit; font-size: 1.05rem; font-style: italic; line-height: 1.35 }
+.sheet p { margin: 0.2rem 0 0 }
+.sheet .signed { text-align: right }
+
+.shifts { padding: 0; list-style: none; line-height: 1.25 }
+.shifts li { position: relative; display: grid; grid-template-columns: 1fr auto; column-gap: 0.5rem; margin: 0; padding: 0.4rem 0.5rem; border-top: 1px solid #d9d3c4 }
+.shifts li:hover { background: var(--paper) }
+.shifts button { justify-self: start; font-size: 1.1rem }
+.shifts small { grid-area: 2 / 1 / auto / -1; color: #5d5952; font-size: 0.88rem }
+.shifts [aria-current="true"] { color: var(--vermilion) }
+
+/* The whole row is the button's target. */
+.shifts button::after { content: ""; position: absolute; inset: 0 }
+
 /* When there's no room beside the tower, the slips become bars above and below it. */
 @media (max-width: 64rem), (max-aspect-ratio: 13/10), (max-height: 36rem) {
   main {
@@ -128,6 +147,7 @@ h1 em { display: block; font-size: 2.7rem; font-weight: 700; letter-spacing: -0.
   .tools button { flex-direction: column; gap: 0.1rem; padding: 0.3rem 0; font-size: 0.75rem; white-space: nowrap; border-radius: 0.5rem }
   .controls { justify-content: center; padding-top: 0 }
   .controls .windows { width: auto }
+  .controls button:not(.icon) { padding-inline: 0.5rem }
 
   /* The picture would move if the report grew. So each figure has a set width, and all the lines
      of news lie unseen under the present one. */

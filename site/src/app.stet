@@ -1,10 +1,13 @@
 import widgets/dialog
 import widgets/tooltips
+import ./cards { StartCard }
 import ./controls { Controls }
 import ./report { Report }
 import ./rules/darkness { Darkness }
+import ./rules/game { Game }
 import ./rules/world { World }
 import ./sandbox
+import ./shift_list { ShiftList }
 import ./stage { Stage }
 import ./tray { Tray }
 
@@ -18,12 +21,19 @@ claim never uses Darkness.stir except [World.advance, World.press]
 // The tower is refilled only if the player has agreed to it.
 claim before sandbox.start_over() { dialog.confirm returned true }
 
+// Nor is a game that's under way left for another.
+claim before sandbox.switch_to(_) {
+  dialog.confirm returned true or last Game.is_under_way returned false
+}
+
 view Page() {
   <main class="light" on.keydown={controls.press_key(event)}>
     <Report/>
     <Stage/>
     <Tray/>
     <Controls/>
+    <StartCard/>
+    <ShiftList/>
     <dialog.ConfirmDialog/>
     <tooltips.Tooltips/>
   </main>

@@ -4,6 +4,7 @@ import widgets/dialog
 import widgets/shortcuts { Command }
 import ./rules/hand { Tool }
 import ./sandbox
+import ./shift_list
 import ./tray
 
 type Order = choose(Tool) | swing_windows | pause
@@ -38,11 +39,15 @@ fn carry_out(order: Order) {
 action ask_to_start_over() {
   skip if running
 
-  is_sure = await dialog.confirm(
-    "Start a new shift?",
-    detail: "All of the night goes back in the tower.",
-    accept: "Refill the tower",
-  )
+  (detail, accept) = if sandbox.shift is none {
+    ("All of the night goes back in the tower.", "Refill the tower")
+  } else {
+    ("The tower, the supplies and the clock go back to how they began.", "Restart the shift")
+  }
+
+  sandbox.set_under_dialog(true)
+  is_sure = await dialog.confirm("Start over?", detail: detail, accept: accept)
+  sandbox.set_under_dialog(false)
   if is_sure { sandbox.start_over() }
 }
 
@@ -58,6 +63,7 @@ pub view Controls() {
     >
       if sandbox.are_all_open { "Shut all windows" } else { "Open all windows" }
     </button>
+    <button class="ghost" aria-haspopup="dialog" on.click={shift_list.open()}>"Shifts"</button>
     <button
       class="ghost icon"
       aria-label={pause_label}

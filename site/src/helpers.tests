@@ -52,3 +52,14 @@ pub fn has_ring(tab: BrowserTab, x: F64, y: F64) -> Bool {
 pub fn rooms_lit(tab: BrowserTab) -> Int {
   tab.texts(css(".score strong"))[0].to_int() else panic("that isn't a number")
 }
+
+// Goes to a shift's card from a game that isn't under way.
+pub fn open_card(tab: BrowserTab, title: Str) {
+  tab.click("Shifts")
+  tab.click(css(".shifts button", text: title))
+}
+
+pub fn start_shift(tab: BrowserTab, title: Str) {
+  open_card(tab, title)
+  tab.click("Start the shift")
+}

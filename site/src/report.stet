@@ -3,7 +3,7 @@ import ./rules/news { News }
 import ./rules/tower { room_count }
 import ./sandbox
 
-live latest = news.latest(sandbox.world.darkness, sandbox.world.windows)
+live latest = news.latest(sandbox.game.world.darkness, sandbox.game.world.windows)
 
 pub view Report() {
   <header class="slip report">

@@ -1,37 +1,38 @@
 // The page's state, and all that the player can do to it.
+import ./rules/game { Game }
 import ./rules/hand { Tool }
 import ./rules/light
+import ./rules/shift { Shift, first_tool }
 import ./rules/tally { Tally }
-import ./rules/world { World }
 
-pub var world = new_world()
+pub var game = new_game(none)
 pub var tool = Tool.water
-pub var is_paused = false
 
-pub live tally = Tally(@world.darkness)
-pub live brightness = light.by_room(@world.darkness)
+pub live tally = Tally(@game.world.darkness)
+pub live brightness = light.by_room(@game.world.darkness)
 pub live rooms_lit = @brightness.count(level => level == light.fully_lit)
-pub live are_all_open = @world.windows.are_all_open()
+pub live are_all_open = @game.world.windows.are_all_open()
+pub live is_paused = @game.is_paused
+pub live attempt = @game.attempt
+pub live shift = @game.shift()
 
-fn new_world() -> World { World(Random.below(1_000_000)) }
-
-pub fn start_over() {
-  @world = new_world()
-  @is_paused = false
+// With no shift, it's free play.
+fn new_game(job: Shift?) -> Game {
+  if job is some(chosen) { Game.at_card_of(chosen) } else { Game.free_play(Random.below(1_000_000)) }
 }
 
-pub fn tick() {
-  if not @is_paused { @world.advance() }
+pub fn switch_to(job: Shift?) {
+  @game = new_game(job)
+  if job is some(chosen) { @tool = first_tool(chosen) }
 }
 
-// A press ends a pause, since nothing would seem to happen otherwise.
-pub fn press(x: F64, y: F64) {
-  @is_paused = false
-  @world.press(@tool, x, y)
-}
-
-pub fn move_hand(x: F64, y: F64) { @world.move_hand(x, y) }
-pub fn release() { @world.release() }
+pub fn start_over() { switch_to(@shift) }
+pub fn dismiss_card() { @game.dismiss_card() }
+pub fn set_under_dialog(is_under: Bool) { @game.set_under_dialog(is_under) }
+pub fn tick() { @game.advance() }
+pub fn press(x: F64, y: F64) { @game.press(@tool, x, y) }
+pub fn move_hand(x: F64, y: F64) { @game.move_hand(x, y) }
+pub fn release() { @game.release() }
 pub fn choose(chosen: Tool) { @tool = chosen }
-pub fn toggle_pause() { @is_paused = not @is_paused }
-pub fn set_all_windows(is_open: Bool) { @world.windows.set_all(is_open) }
+pub fn toggle_pause() { @game.toggle_pause() }
+pub fn set_all_windows(is_open: Bool) { @game.set_all_windows(is_open) }

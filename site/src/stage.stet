@@ -30,6 +30,7 @@ live aim = at(tower.tile_middle(@aim_column), tower.tile_middle(@aim_row))
 
 pub view Stage() {
   <canvas
+    id="stage"
     role="application"
     tabindex="0"
     aria-label="A cutaway tower, where cleaners are mopping ink. Rooms lit: {sandbox.rooms_lit}"
@@ -60,7 +61,7 @@ fn press(event: PointerEvent) {
 fn follow(event: PointerEvent) {
   (x, y) = place_of(event)
   @is_over_window = windows.pressed_at(x, y) is some(number)
-    and not sandbox.world.windows.is_painted_shut(number)
+    and not sandbox.game.world.windows.is_painted_shut(number)
   if @pressing == Presser.pointer(event.id) { sandbox.move_hand(x, y) }
 }
 
@@ -144,7 +145,7 @@ fn animate(canvas: HTMLCanvasElement) {
 
     (width, height) = pixel_size(canvas)
     if not scene.has_size(width, height) { scene = Scene(canvas, width, height) }
-    scene.paint(sandbox.world, sandbox.brightness)
+    scene.paint(sandbox.game.world, sandbox.shift, sandbox.brightness)
     if @is_aim_shown { scene.paint_aim(@aim) }
   }
 }

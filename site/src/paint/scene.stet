@@ -1,5 +1,6 @@
 // Puts the whole picture together, from back to front.
 import browser
+import ../rules/shift { Shift }
 import ../rules/sky { Sky }
 import ../rules/specks
 import ../rules/tower { Area }
@@ -60,7 +61,7 @@ pub fn Scene.has_size(self, width: Int, height: Int) -> Bool {
   @pen.canvas.width == width and @pen.canvas.height == height
 }
 
-pub fn Scene.paint(edit self, world: World, brightness: [Int]) {
+pub fn Scene.paint(edit self, world: World, job: Shift?, brightness: [Int]) {
   @paint_sky(world.darkness.sky)
   if world.darkness.drops.is_empty() { lighting.paint_halo(@pen) }
   lighting.paint_beams(@pen, brightness)
@@ -72,6 +73,7 @@ pub fn Scene.paint(edit self, world: World, brightness: [Int]) {
   @lay(@front)
   lift_car.paint(@pen, world.lift)
   shutters.paint(@pen, world.windows)
+  if job is some(chosen) { marks.paint_marked_rooms(@pen, chosen) }
   for person in world.people { figure.paint(@pen, person) }
   ink.paint_carried(@pen, world.darkness.drops)
   for prop in world.props { help.paint_prop(@pen, prop) }

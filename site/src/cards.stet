@@ -1,0 +1,47 @@
+// The cards that begin and end a shift.
+import widgets/dialog
+import ./figures
+import ./rules/shift { Shift }
+import ./sandbox
+import ./shift_list
+
+table briefing(job: Shift) -> Str {
+  :bubble_bath  => "Somebody has left the night running in the lobby, and somebody else has painted the windows shut. The skylights still open. Here’s soap. Froth it up and out, and get my tower spotless."
+  :last_tuesday => "The top three floors haven’t been touched since last Tuesday, and it has set. Only the skylights open. Take these lamps, burn it off before the crew come up to help, and get my tower spotless."
+  :rush_job     => "The tower is full, the owners are on their way, and the crew are all in the lobby having tea. Open the windows. You have water and the glove. I want it spotless, and I want it now."
+  :lights_out   => "Spotless, and now three tenants want to sleep. You have Night, wax and bananas. Keep the three rooms with a moon unlit, and the other 24 lit, for ten seconds running. The crew haven’t been told."
+}
+
+action clock_in() {
+  skip if running
+
+  sandbox.dismiss_card()
+
+  // The dialog hands the focus back as it closes, and the next key is meant for the tower.
+  await next_draw()
+  Window.focus("stage")
+}
+
+pub view StartCard() {
+  attempt = sandbox.attempt else return
+  if attempt.stage != :at_card { return }
+  job = attempt.shift
+
+  <dialog.AlertDialog
+    class="slip sheet"
+    aria-label={job.title}
+    aria-describedby="briefing"
+    on.close={clock_in()}
+  >
+    <h2>{job.title}</h2>
+    <div id="briefing">
+      <blockquote>"“{briefing(job)}”"</blockquote>
+      <p class="signed">"— The supervisor"</p>
+      <p>"You have " <b>{figures.clock(job.deadline())}</b> "."</p>
+    </div>
+    <footer>
+      <button class="ghost" on.click={shift_list.open()}>"Other shifts"</button>
+      <button class="primary" autofocus on.click={clock_in()}>"Start the shift"</button>
+    </footer>
+  </dialog.AlertDialog>
+}
