@@ -55,6 +55,14 @@ h1 em { display: block; font-size: 2.7rem; font-weight: 700; letter-spacing: -0.
 .score strong { font-size: 1.9rem; line-height: 1 }
 .totals, .room-for-news { display: none }
 
+.on-shift h1 em { font-size: 2.1rem }
+.clock { margin: 0.3rem 0 0; font-size: 2.7rem; font-weight: 700; line-height: 1 }
+.clock.nearly-up { color: var(--vermilion) }
+.job { margin: 0.4rem 0 0.6rem }
+.job .news { min-height: 0; margin: 0 }
+.progress { margin: 0; line-height: 1.3; white-space: nowrap }
+.clock, .progress, .tools .left { font-variant-numeric: lining-nums tabular-nums }
+
 .ledger { display: block; margin: 0; font-size: 0.92rem; line-height: 1.4; font-variant-numeric: lining-nums tabular-nums }
 .ledger div { display: flex; justify-content: space-between }
 .ledger dt, .ledger dd { margin: 0; color: inherit; font: inherit }
@@ -79,9 +87,15 @@ h1 em { display: block; font-size: 2.7rem; font-weight: 700; letter-spacing: -0.
 }
 
 .tools .shortcut { margin-left: auto }
+.tools .left { flex: 1; font-size: 0.85rem; font-weight: 700; text-align: right; white-space: nowrap }
+.tools button:has(.left) { column-gap: 0.35rem }
 .tools kbd { color: inherit }
 .tools button:hover { background: var(--paper) }
 .tools button[aria-pressed="true"] { background: var(--ink); color: var(--white) }
+.tools .unavailable { color: #77726a }
+.tools .unavailable[aria-pressed="true"] { background: #77726a }
+.tools .unavailable .left { font-weight: 400 }
+.tools .unavailable .daub { --daub: #ddd9cf; opacity: 0.45 }
 
 .daub {
   display: grid;
@@ -107,15 +121,16 @@ h1 em { display: block; font-size: 2.7rem; font-weight: 700; letter-spacing: -0.
 .tool-night { --daub: #b3b5d6 }
 
 /* The list of shifts and a shift's first card. */
-dialog.sheet { width: min(28rem, 100vw - 1.5rem); max-width: none; max-height: calc(100dvh - 1rem); padding: 1rem 1.25rem; color: var(--ink) }
-.sheet > * { margin: 0 }
-.sheet h2 { font-size: 1.6rem; font-style: italic; font-weight: 700; line-height: 1.1 }
-.sheet header, .sheet footer { display: flex; align-items: center; justify-content: space-between; gap: 0.5rem }
-.sheet blockquote { margin: 0; padding: 0; border: 0; color: inherit; font-size: 1.05rem; font-style: italic; line-height: 1.35 }
-.sheet p { margin: 0.2rem 0 0 }
-.sheet .signed { text-align: right }
+dialog.docket { width: min(28rem, 100vw - 1.5rem); max-width: none; max-height: calc(100dvh - 1rem); padding: 1rem 1.25rem; color: var(--ink) }
+.docket > * { margin: 0 }
+.docket > * + * { margin-top: 0.6rem }
+.docket h2 { font-size: 1.6rem; font-style: italic; font-weight: 700; line-height: 1.1 }
+.docket header, .docket footer { display: flex; align-items: center; justify-content: space-between; gap: 0.5rem }
+.docket blockquote { margin: 0; padding: 0; border: 0; color: inherit; font-size: 1.05rem; font-style: italic; line-height: 1.35 }
+.docket p { margin: 0.2rem 0 0 }
+.docket .signed { text-align: right }
 
-.shifts { padding: 0; list-style: none; line-height: 1.25 }
+.docket .shifts { margin-top: 0.2rem; padding: 0; list-style: none; line-height: 1.25 }
 .shifts li { position: relative; display: grid; grid-template-columns: 1fr auto; column-gap: 0.5rem; margin: 0; padding: 0.4rem 0.5rem; border-top: 1px solid #d9d3c4 }
 .shifts li:hover { background: var(--paper) }
 .shifts button { justify-self: start; font-size: 1.1rem }
@@ -145,6 +160,8 @@ dialog.sheet { width: min(28rem, 100vw - 1.5rem); max-width: none; max-height: c
   .ledger, .tools .shortcut { display: none }
   .tools { grid-template-columns: repeat(7, minmax(0, 1fr)); gap: 0 }
   .tools button { flex-direction: column; gap: 0.1rem; padding: 0.3rem 0; font-size: 0.75rem; white-space: nowrap; border-radius: 0.5rem }
+  .tools .left { font-size: inherit; line-height: 1 }
+  .tools .unavailable .left { font-size: 0.68rem; line-height: 0.75rem }
   .controls { justify-content: center; padding-top: 0 }
   .controls .windows { width: auto }
   .controls button:not(.icon) { padding-inline: 0.5rem }
@@ -157,6 +174,13 @@ dialog.sheet { width: min(28rem, 100vw - 1.5rem); max-width: none; max-height: c
   .news, .room-for-news { grid-area: 1 / 1 }
   .room-for-news { display: block; visibility: hidden }
   .room-for-news::before { content: attr(data-line) }
+
+  .on-shift { grid-template-columns: auto 1fr auto; column-gap: 0.5rem; white-space: nowrap }
+  .on-shift h1 em, .clock { margin: 0; font-size: 1.3rem }
+  .clock { justify-self: start; padding: 0.1rem 0.4rem; color: var(--white); background: var(--ink); border-radius: var(--radius) }
+  .clock.nearly-up { color: var(--white); background: var(--vermilion) }
+  .job { margin: 0.1rem 0; min-width: 0; white-space: normal }
+  .progress { font-size: 0.88rem }
 }
 
 /* The longest news still takes only two lines on most phones. */

@@ -24,11 +24,13 @@ action clock_in() {
 
 pub view StartCard() {
   attempt = sandbox.attempt else return
+
   if attempt.stage != :at_card { return }
+
   job = attempt.shift
 
   <dialog.AlertDialog
-    class="slip sheet"
+    class="slip docket"
     aria-label={job.title}
     aria-describedby="briefing"
     on.close={clock_in()}

@@ -1,5 +1,6 @@
-import test_tabs { css, wait }
-import ./helpers { click_at, drops, open_tower, sky_lightness }
+import test_tabs { BrowserTab, css, wait }
+import ./helpers { click_at, clock, drops, open_card, open_tower, sky_lightness, start_shift }
+import ./rules/tower
 
 with test_tabs
 
@@ -83,4 +84,59 @@ test "no shortcut refills the tower or empties it" {
     tab.press(command.keys)
     expect spilled > 0 and drops(tab, "Night sky") == spilled
   }
+}
+
+fn figures(tab: BrowserTab) -> List<Text> { tab.texts(css(".clock, .ledger dd, .left")) }
+
+test "a shift's clock and ink stop on pause, under a dialog and in a hidden tab" {
+  set_time_limit(5m)
+  tab = open_tower()
+  open_card(tab, "Rush Job")
+  at_card = figures(tab)
+  wait(2s)
+  expect figures(tab) == at_card and clock(tab) == "2:30"
+  tab.click("Start the shift")
+  tab.press("w")
+  click_at(tab, 250.0, 300.0)
+  wait(2s)
+  before = figures(tab)
+  expect clock(tab) == "2:28" and drops(tab, "Night sky") > 100
+
+  // The page still paints, so the long waits have few frames.
+  tab.set_frame_rate(1)
+  for (stop, go_on) in [("Pause", "Resume"), ("Start over", "Cancel"), ("Shifts", "Close")] {
+    tab.click(stop)
+    wait(60s)
+    tab.click(go_on)
+    expect figures(tab) == before
+  }
+
+  tab.hide()
+  wait(60s)
+  expect figures(tab) == before
+  tab.show()
+
+  // A frame a second is a slow machine, on which each is worth only 70 ms of the tower's time.
+  wait(20s)
+  expect clock(tab) == "2:27"
+
+  tab.click("Start over")
+  tab.click("Restart the shift")
+  expect tab.is_visible("Start the shift") and figures(tab) == at_card
+}
+
+test "free play after a shift has a full tower, all its windows and no allowances" {
+  set_time_limit(120s)
+  tab = open_tower()
+  start_shift(tab, each("Bubble Bath", "Rush Job"))
+  open_card(tab, "Free play")
+  tab.click("Leave")
+  expect drops(tab, "Night sky") == 0 and tab.count(css(".clock, .left, .unavailable")) == 0
+  for opening in tower.openings {
+    expect tab.is_visible("Open all windows")
+    click_at(tab, opening.area.middle_x(), opening.area.middle_y())
+  }
+
+  wait(200ms)
+  expect tab.is_visible("Shut all windows") and drops(tab, "Night sky") > 100
 }

@@ -63,3 +63,8 @@ pub fn start_shift(tab: BrowserTab, title: Str) {
   open_card(tab, title)
   tab.click("Start the shift")
 }
+
+pub fn clock(tab: BrowserTab) -> Text { tab.texts(css(".clock"))[0] }
+
+// What the tray says is left of a supply, which goes by its name in the code.
+pub fn left_of(tab: BrowserTab, tool: Str) -> Text { tab.texts(css(".tool-{tool} .left"))[0] }

@@ -1,23 +1,55 @@
 // The title, and how the job is going.
+import ./figures
+import ./rules/drop { ticks_per_second }
+import ./rules/game { Attempt }
 import ./rules/news { News }
 import ./rules/tower { room_count }
 import ./sandbox
 
+// The clock turns red for these.
+const last_ticks = 10 * ticks_per_second
+
 live latest = news.latest(sandbox.game.world.darkness, sandbox.game.world.windows)
 
 pub view Report() {
-  <header class="slip report">
-    <h1>"Mopping Up " <em>"the Dark"</em></h1>
+  <header class="slip report" class.on-shift={sandbox.shift is not none}>
+    if sandbox.attempt is some(attempt) {
+      <h1><em>{attempt.shift.title}</em></h1>
+      <p class="clock" class.nearly-up={attempt.ticks_left() <= last_ticks} role="timer">
+        {figures.clock(attempt.ticks_left())}
+      </p>
+    } else {
+      <h1>"Mopping Up " <em>"the Dark"</em></h1>
+    }
     <div class="bulletin">
-      <p class="news">{@latest.line}</p>
-      for other in News.all {
-        <p class="room-for-news" data-line={other.line}></p>
+      if sandbox.attempt is some(attempt) {
+        <Job attempt={attempt}/>
+      } else {
+        <p class="news">{@latest.line}</p>
+        for other in News.all {
+          <p class="room-for-news" data-line={other.line}></p>
+        }
       }
       <Totals/>
     </div>
     <p class="score"><strong>"{sandbox.rooms_lit}"</strong> " of {room_count} rooms lit"</p>
     <Ledger/>
   </header>
+}
+
+// A shift gets none of the news, whose advice may be to use what the shift doesn't allow.
+view Job(attempt: Attempt) {
+  <div class="job">
+    if attempt.shift == :lights_out {
+      rooms = attempt.shift.rooms_in_order(sandbox.brightness)
+      <p class="news">"Keep just the three marked rooms unlit for ten seconds running."</p>
+      <p class="progress">"{rooms.marked_unlit} of 3 unlit, {rooms.others_lit} of 24 lit"</p>
+      <p class="progress">"Held for {figures.time_held(attempt.ticks_held)}"</p>
+    } else {
+      <p class="news">"Get the tower spotless."</p>
+      <p class="progress">"{sandbox.tally.in_tower().with_noun("drop", "drops")} to go"</p>
+    }
+  </div>
 }
 
 // These show wherever the ledger doesn't.

@@ -1,5 +1,6 @@
 import test_tabs { BrowserTab, css, wait }
-import ./helpers { click_at, drops, open_tower }
+import ./helpers { click_at, drops, open_tower, start_shift }
+import ./rules/tower
 
 with test_tabs
 
@@ -74,4 +75,32 @@ test "the totals cost the picture a line of text at most" {
     tab.resize(width, height)
     expect tab.bounding_box(css("canvas")).height >= bare - 18.3
   }
+}
+
+test "a shift's report gives its goal and progress, and none of free play's advice" {
+  tab = open_tower()
+  start_shift(tab, "Last Tuesday")
+  tab.press("w")
+  stains = drops(tab, "Dried on")
+  expect tab.texts(css(".news, .progress")) == ["Get the tower spotless.", "{stains} drops to go"]
+}
+
+test "Lights Out's report counts the rooms and the seconds, and a stray drop undoes them" {
+  set_time_limit(120s)
+  tab = open_tower()
+  start_shift(tab, "Lights Out")
+  wait(200ms)
+  for number, room in tower.rooms {
+    frame = helpers.color(tab, room.area.middle_x(), room.area.top + 2.0)
+    expect (frame.b > frame.r + 80) == (number is 3 | 11 | 16)
+  }
+
+  click_at(tab, 72.0, 604.0)
+  expect tab.texts(css(".progress")) == ["1 of 3 unlit, 24 of 24 lit", "Held for 0.0 s"]
+  click_at(tab, 440.0, 444.0)
+  click_at(tab, 272.0, 284.0)
+  wait(2s)
+  expect tab.texts(css(".progress")) == ["3 of 3 unlit, 24 of 24 lit", "Held for 2.0 s"]
+  click_at(tab, 272.0, 684.0)
+  expect tab.texts(css(".progress")) == ["3 of 3 unlit, 23 of 24 lit", "Held for 0.0 s"]
 }

@@ -13,12 +13,17 @@ pub live brightness = light.by_room(@game.world.darkness)
 pub live rooms_lit = @brightness.count(level => level == light.fully_lit)
 pub live are_all_open = @game.world.windows.are_all_open()
 pub live is_paused = @game.is_paused
+pub live cupboard = @game.world.cupboard
 pub live attempt = @game.attempt
 pub live shift = @game.shift()
 
 // With no shift, it's free play.
 fn new_game(job: Shift?) -> Game {
-  if job is some(chosen) { Game.at_card_of(chosen) } else { Game.free_play(Random.below(1_000_000)) }
+  if job is some(chosen) {
+    Game.at_card_of(chosen)
+  } else {
+    Game.free_play(Random.below(1_000_000))
+  }
 }
 
 pub fn switch_to(job: Shift?) {

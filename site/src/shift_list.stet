@@ -43,7 +43,7 @@ table summary(job: Shift) -> Str {
 
 pub view ShiftList() {
   if @is_open {
-    <dialog.Dialog class="slip sheet" aria-label="Shifts" on.close={close()}>
+    <dialog.Dialog class="slip docket" aria-label="Shifts" on.close={close()}>
       <header>
         <h2>"Night shifts"</h2>
         <button class="ghost" on.click={close()}>"Close"</button>

@@ -1,7 +1,10 @@
 // The supply cupboard, from which the player picks what to use.
 import icons { Icon }
 import widgets/shortcuts { KeyCaps, Keys }
+import ./figures
+import ./rules/cupboard { Cupboard }
 import ./rules/hand { Tool }
+import ./rules/shift { Shift }
 import ./sandbox
 
 pub table label(tool: Tool) -> Str {
@@ -26,6 +29,14 @@ table advice(tool: Tool) -> Str {
   :night => "Hold to pour the sky back indoors. You can only use what you’ve thrown out."
 }
 
+fn what_is_left(job: Shift, tool: Tool, cupboard: Cupboard) -> Text {
+  match cupboard.left_of(tool) {
+    :unlimited => "No limit"
+    :only(0) => if shift.issued(job, tool) == :only(0) { "None" } else { "None left" }
+    :only(left) => figures.amount(tool, left)
+  }
+}
+
 view ToolIcon(tool: Tool) {
   match tool {
     :water => <Icon name={icons.droplets}/>
@@ -45,15 +56,28 @@ pub view Tray() {
         <button
           class="plain tool-{tool.name}"
           aria-label={label(tool)}
+          class.unavailable={not sandbox.cupboard.has(tool)}
+          aria-describedby={if sandbox.shift is not none { "left-{tool.name}" } else { none }}
           aria-pressed={tool == sandbox.tool}
           on.click={sandbox.choose(tool)}
         >
           <span class="daub"><ToolIcon tool={tool}/></span>
           {label(tool)}
+          if sandbox.shift is some(job) {
+            <span class="left" id="left-{tool.name}">
+              {what_is_left(job, tool, sandbox.cupboard)}
+            </span>
+          }
           <KeyCaps keys={key(tool)}/>
         </button>
       }
     </div>
-    <p class="advice">{advice(sandbox.tool)}</p>
+    <p class="advice">
+      if sandbox.cupboard.has(sandbox.tool) {
+        {advice(sandbox.tool)}
+      } else {
+        "You have none of that. Pressing a red window is still free."
+      }
+    </p>
   </section>
 }

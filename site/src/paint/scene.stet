@@ -67,13 +67,13 @@ pub fn Scene.paint(edit self, world: World, job: Shift?, brightness: [Int]) {
   lighting.paint_beams(@pen, brightness)
   @lay(@back)
   lighting.paint_rooms(@pen, brightness)
+  if job is some(chosen) { marks.paint_marked_rooms(@pen, chosen) }
   ink.paint_stains(@pen, world.darkness.drops)
   ink.paint_pools(@pen, world.darkness, @view)
   fumes.paint(@pen, world.darkness.drops)
   @lay(@front)
   lift_car.paint(@pen, world.lift)
   shutters.paint(@pen, world.windows)
-  if job is some(chosen) { marks.paint_marked_rooms(@pen, chosen) }
   for person in world.people { figure.paint(@pen, person) }
   ink.paint_carried(@pen, world.darkness.drops)
   for prop in world.props { help.paint_prop(@pen, prop) }

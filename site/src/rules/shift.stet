@@ -81,6 +81,19 @@ fn as_stain(drop: Drop, edit dice: Dice) -> Drop? {
   stain
 }
 
+// How many rooms are as Lights Out wants them.
+pub data Rooms { marked_unlit: Int, others_lit: Int }
+
+pub fn Shift.rooms_in_order(self, brightness: [Int]) -> Rooms {
+  var rooms = Rooms { marked_unlit: 0, others_lit: 0 }
+  for room, level in brightness {
+    if @is_marked(room) and level != light.fully_lit { rooms.marked_unlit += 1 }
+    if not @is_marked(room) and level == light.fully_lit { rooms.others_lit += 1 }
+  }
+
+  rooms
+}
+
 // Whether the tower is as the shift wants it at this moment.
 pub fn Shift.is_met_by(self, dark: Darkness) -> Bool {
   claim if self != :lights_out { result == dark.drops.is_empty() }
