@@ -120,6 +120,13 @@ h1 em { display: block; font-size: 2.7rem; font-weight: 700; letter-spacing: -0.
 .tool-peel { --daub: #f4e77e }
 .tool-night { --daub: #b3b5d6 }
 
+/* A shift's last card takes the tray's place. The tray keeps its room, so the picture stays put. */
+.result { grid-area: tray; display: grid; gap: 0.5rem; outline: none }
+.tray:has(+ .result) { visibility: hidden }
+.result h2, .result p { margin: 0; line-height: 1.3 }
+.result h2 { font-size: 1.6rem; font-style: italic; font-weight: 700; white-space: nowrap }
+.result footer { display: grid; gap: 0.4rem }
+
 /* The list of shifts and a shift's first card. */
 dialog.docket { width: min(28rem, 100vw - 1.5rem); max-width: none; max-height: calc(100dvh - 1rem); padding: 1rem 1.25rem; color: var(--ink) }
 .docket > * { margin: 0 }
@@ -162,6 +169,12 @@ dialog.docket { width: min(28rem, 100vw - 1.5rem); max-width: none; max-height: 
   .tools button { flex-direction: column; gap: 0.1rem; padding: 0.3rem 0; font-size: 0.75rem; white-space: nowrap; border-radius: 0.5rem }
   .tools .left { font-size: inherit; line-height: 1 }
   .tools .unavailable .left { font-size: 0.68rem; line-height: 0.75rem }
+  .result { grid-template-columns: 1fr auto; gap: 0 0.5rem; align-content: space-between; align-items: baseline }
+  .result h2 { font-size: 1.3rem }
+  .result p { font-size: 0.88rem }
+  .result .details, .result footer { grid-column: 1 / -1 }
+  .result footer { grid-template-columns: repeat(3, 1fr) }
+  .result button { padding-inline: 0.3rem; white-space: nowrap }
   .controls { justify-content: center; padding-top: 0 }
   .controls .windows { width: auto }
   .controls button:not(.icon) { padding-inline: 0.5rem }

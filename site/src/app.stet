@@ -1,6 +1,6 @@
 import widgets/dialog
 import widgets/tooltips
-import ./cards { StartCard }
+import ./cards { EndCard, StartCard }
 import ./controls { Controls }
 import ./report { Report }
 import ./rules/darkness { Darkness }
@@ -31,6 +31,7 @@ view Page() {
     <Report/>
     <Stage/>
     <Tray/>
+    <EndCard/>
     <Controls/>
     <StartCard/>
     <ShiftList/>

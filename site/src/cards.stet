@@ -1,9 +1,12 @@
 // The cards that begin and end a shift.
 import widgets/dialog
 import ./figures
+import ./rules/game { Attempt }
+import ./rules/hand { Tool }
 import ./rules/shift { Shift }
 import ./sandbox
 import ./shift_list
+import ./tray
 
 table briefing(job: Shift) -> Str {
   :bubble_bath  => "Somebody has left the night running in the lobby, and somebody else has painted the windows shut. The skylights still open. Here’s soap. Froth it up and out, and get my tower spotless."
@@ -46,4 +49,59 @@ pub view StartCard() {
       <button class="primary" autofocus on.click={clock_in()}>"Start the shift"</button>
     </footer>
   </dialog.AlertDialog>
+}
+
+fn left_undone(attempt: Attempt) -> Text {
+  if attempt.shift != :lights_out {
+    return "{sandbox.tally.in_tower().with_noun("drop was", "drops were")} still in the tower."
+  }
+
+  rooms = attempt.shift.rooms_in_order(sandbox.brightness)
+  if not attempt.shift.is_met_by(sandbox.game.world.darkness) {
+    return "{rooms.marked_unlit} of 3 marked rooms were unlit, and {rooms.others_lit} of 24 others lit."
+  }
+
+  "The rooms were right, but only for {figures.time_held(attempt.ticks_held)} of the ten."
+}
+
+fn left_over(job: Shift) -> Text {
+  amounts = Tool.all.filter_map(tool => {
+    :only(left) = sandbox.cupboard.left_of(tool) else return none
+    if shift.issued(job, tool) == :only(0) { return none }
+    "{tray.label(tool)} {figures.amount(tool, left)}"
+  })
+
+  "Left over: {amounts.join(", ")}."
+}
+
+// It lies over the tray and isn't a dialog, so that the tower stays in view. The focus goes to the
+// card and not to a button, which a last press of Space would set off.
+pub view EndCard() {
+  attempt = sandbox.attempt else return
+
+  if not attempt.is_over() { return }
+
+  <section
+    class="slip result"
+    tabindex="-1"
+    autofocus
+    aria-labelledby="verdict"
+    aria-describedby="details"
+  >
+    <h2 id="verdict">
+      if attempt.stage == :won {
+        "Won in {figures.time_taken(attempt.ticks)}"
+      } else {
+        "Out of time"
+      }
+    </h2>
+    <p class="details" id="details">
+      if attempt.stage == :won { {left_over(attempt.shift)} } else { {left_undone(attempt)} }
+    </p>
+    <footer>
+      <button on.click={shift_list.go_to(attempt.shift)}>"Try again"</button>
+      <button on.click={shift_list.go_to(attempt.shift.next())}>"Next shift"</button>
+      <button on.click={shift_list.go_to(none)}>"Free play"</button>
+    </footer>
+  </section>
 }

@@ -13,6 +13,15 @@ pub fn clock(ticks: Int) -> Text {
 expect clock(180 * 60) == "3:00" and clock(59 * 60 + 1) == "1:00" and clock(1) == "0:01"
 expect clock(0) == "0:00"
 
+// How long a win took. It's rounded up, so that it never flatters.
+pub fn time_taken(ticks: Int) -> Text {
+  tenths = ticks.ceil_div(ticks_per_tenth)
+  "{clock(tenths / 10 * ticks_per_second)}.{tenths % 10}"
+}
+
+expect time_taken(600) == "0:10.0" and time_taken(601) == "0:10.1"
+expect time_taken(3599) == "1:00.0" and time_taken(4644) == "1:17.4"
+
 fn seconds(tenths: Int) -> Text { "{tenths / 10}.{tenths % 10} s" }
 
 // It reads ten seconds only when they're up.

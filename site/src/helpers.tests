@@ -68,3 +68,18 @@ pub fn clock(tab: BrowserTab) -> Text { tab.texts(css(".clock"))[0] }
 
 // What the tray says is left of a supply, which goes by its name in the code.
 pub fn left_of(tab: BrowserTab, tool: Str) -> Text { tab.texts(css(".tool-{tool} .left"))[0] }
+
+// In a window of this size the picture is too small to be slow.
+pub fn wait_in_small_window(tab: BrowserTab, time: Duration) {
+  tab.resize(320, 180)
+  wait(time)
+  tab.resize(1200, 892)
+}
+
+// Inks Lights Out's three rooms and waxes the ink down, which wins it ten seconds after it begins.
+pub fn put_lights_out(tab: BrowserTab) {
+  for key in ["7", "3", "3"] {
+    tab.press(key)
+    for (x, y) in [(72.0, 614.0), (440.0, 454.0), (272.0, 294.0)] { click_at(tab, x, y) }
+  }
+}
