@@ -2,6 +2,7 @@ import widgets/dialog
 import widgets/tooltips
 import ./cards { EndCard, StartCard }
 import ./controls { Controls }
+import ./records
 import ./report { Report }
 import ./rules/darkness { Darkness }
 import ./rules/game { Game }
@@ -25,6 +26,9 @@ claim before sandbox.start_over() { dialog.confirm returned true }
 claim before sandbox.switch_to(_) {
   dialog.confirm returned true or last Game.is_under_way returned false
 }
+
+// Nothing is saved but by way of a shift's result.
+claim never uses Storage.set except [records.add]
 
 view Page() {
   <main class="light" on.keydown={controls.press_key(event)}>

@@ -5,7 +5,7 @@ import ./rules/game { Attempt }
 import ./rules/hand { Tool }
 import ./rules/shift { Shift }
 import ./sandbox
-import ./shift_list
+import ./shift_list { BestTime }
 import ./tray
 
 table briefing(job: Shift) -> Str {
@@ -95,6 +95,7 @@ pub view EndCard() {
         "Out of time"
       }
     </h2>
+    <BestTime job={attempt.shift}/>
     <p class="details" id="details">
       if attempt.stage == :won { {left_over(attempt.shift)} } else { {left_undone(attempt)} }
     </p>

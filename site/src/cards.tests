@@ -29,6 +29,7 @@ test "opening every window and waiting loses a shift, and the card says what was
   }
 
   expect result(tab) == ["Out of time", undone] and clock(tab) == "0:00"
+  expect tab.texts(css(".best")) == ["No best time"] and tab.stored_keys(:local).is_empty()
 }
 
 test "a win's card gives its time, stays put under late presses, and leads on" {

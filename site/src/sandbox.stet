@@ -1,4 +1,5 @@
 // The page's state, and all that the player can do to it.
+import ./records
 import ./rules/game { Game }
 import ./rules/hand { Tool }
 import ./rules/light
@@ -31,10 +32,15 @@ pub fn switch_to(job: Shift?) {
   if job is some(chosen) { @tool = first_tool(chosen) }
 }
 
+pub fn tick() {
+  was_under_way = @game.is_under_way()
+  @game.advance()
+  if was_under_way and @game.attempt is some(result) and result.is_over() { records.add(result) }
+}
+
 pub fn start_over() { switch_to(@shift) }
 pub fn dismiss_card() { @game.dismiss_card() }
 pub fn set_under_dialog(is_under: Bool) { @game.set_under_dialog(is_under) }
-pub fn tick() { @game.advance() }
 pub fn press(x: F64, y: F64) { @game.press(@tool, x, y) }
 pub fn move_hand(x: F64, y: F64) { @game.move_hand(x, y) }
 pub fn release() { @game.release() }

@@ -1,6 +1,7 @@
 // The list of shifts, and leaving one game for another.
 import widgets/dialog
 import ./figures
+import ./records
 import ./rules/shift { Shift }
 import ./sandbox
 
@@ -69,6 +70,17 @@ view Choice(job: Shift?, title: Str, about: Str) {
     <button class="plain" aria-current={is_current} autofocus={is_current} on.click={go_to(job)}>
       <b>{title}</b>
     </button>
+    if job is some(timed) { <BestTime job={timed}/> }
     <small>{about}</small>
   </li>
+}
+
+pub view BestTime(job: Shift) {
+  <p class="best">
+    if records.best.of(job) is some(ticks) {
+      "Best " <b>{figures.time_taken(ticks)}</b>
+    } else {
+      "No best time"
+    }
+  </p>
 }
