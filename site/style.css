@@ -126,6 +126,8 @@ h1 em { display: block; font-size: 2.7rem; font-weight: 700; letter-spacing: -0.
 .result h2, .result p { margin: 0; line-height: 1.3 }
 .result h2 { font-size: 1.6rem; font-style: italic; font-weight: 700; white-space: nowrap }
 .result footer { display: grid; gap: 0.4rem }
+.result button { background: var(--white); border: 1.5px solid var(--ink) }
+.result button:hover { background: var(--paper) }
 
 /* The list of shifts and a shift's first card. */
 dialog.docket { width: min(28rem, 100vw - 1.5rem); max-width: none; max-height: calc(100dvh - 1rem); padding: 1rem 1.25rem; color: var(--ink) }
@@ -170,6 +172,7 @@ dialog.docket { width: min(28rem, 100vw - 1.5rem); max-width: none; max-height: 
   .tools .left { font-size: inherit; line-height: 1 }
   .tools .unavailable .left { font-size: 0.68rem; line-height: 0.75rem }
   .result { grid-template-columns: 1fr auto; gap: 0 0.5rem; align-content: space-between; align-items: baseline }
+  .result { background: var(--paper); border: 2px solid var(--ink); border-radius: 0.5rem }
   .result h2 { font-size: 1.3rem }
   .result p { font-size: 0.88rem }
   .result .details, .result footer { grid-column: 1 / -1 }

@@ -33,6 +33,7 @@ pub view StartCard() {
   job = attempt.shift
 
   <dialog.AlertDialog
+    key={job}
     class="slip docket"
     aria-label={job.title}
     aria-describedby="briefing"

@@ -28,6 +28,7 @@ test "leaving asks first, but only if the game is under way" {
   tab.click("Leave")
   tab.click("Other shifts")
   tab.click("Lights Out")
+  expect tab.is_focused("Start the shift")
   tab.click("Start the shift")
   open_card(tab, "Free play")
   expect tab.is_visible("Leave Lights Out?") and drops(tab, "Night sky") == 4663
