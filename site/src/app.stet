@@ -24,7 +24,7 @@ claim before sandbox.start_over() { dialog.confirm returned true }
 
 // Nor is a game that's under way left for another.
 claim before sandbox.switch_to(_) {
-  dialog.confirm returned true or last Game.is_under_way returned false
+  dialog.confirm returned true or Game.is_under_way returned false
 }
 
 // Nothing is saved but by way of a shift's result.

@@ -69,7 +69,7 @@ pub fn Game.is_under_way(self) -> Bool {
 }
 
 // Free play has no clock to be off.
-fn Game.is_off_the_clock(self) -> Bool {
+spec fn Game.is_off_the_clock(self) -> Bool {
   @attempt is some(attempt) and (attempt.stage != :under_way or @is_paused or @is_under_dialog)
 }
 
@@ -80,7 +80,10 @@ fn Game.is_out_of_reach(self) -> Bool {
 
 pub fn Game.dismiss_card(edit self) {
   claim identical(@world, old @world)
-  claim old @attempt?.stage == some(Stage.at_card) or identical(self, old self)
+  claim identical(self, old self)
+    or (old @attempt is some(was)
+      and was.stage == :at_card
+      and @attempt == some(Attempt { shift: was.shift, stage: :under_way }))
 
   if edit @attempt is some(attempt) and attempt.stage == :at_card { attempt.stage = :under_way }
 }
@@ -104,7 +107,10 @@ pub fn Game.set_under_dialog(edit self, is_under_dialog: Bool) {
 // A press ends a pause, since nothing would seem to happen otherwise.
 pub fn Game.press(edit self, tool: Tool, x: F64, y: F64) {
   claim if @is_off_the_clock() { identical(self, old self) }
-  claim @attempt?.stage == old @attempt?.stage and @attempt?.ticks == old @attempt?.ticks
+
+  // All that it can do to the clock is to send the count of seconds held back to zero.
+  claim identical(@attempt, old @attempt)
+    or (old @attempt is some(was) and @attempt == some(Attempt { ..was, ticks_held: 0 }))
 
   if @is_out_of_reach() { return }
   @is_paused = false
