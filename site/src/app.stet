@@ -6,6 +6,8 @@ import ./records
 import ./report { Report }
 import ./rules/darkness { Darkness }
 import ./rules/game { Game }
+import ./rules/props
+import ./rules/supplies { Splash }
 import ./rules/world { World }
 import ./sandbox
 import ./shift_list { ShiftList }
@@ -18,6 +20,10 @@ claim never uses Darkness.new except [World.new]
 claim never uses Darkness.spill except [World.advance]
 claim never uses Darkness.pour_back except [World.advance, World.press]
 claim never uses Darkness.stir except [World.advance, World.press]
+
+// Supplies come only from the two places that pay for them.
+claim never uses Splash.new except [World.use_tool]
+claim never uses props.add except [World.press]
 
 // The tower is refilled only if the player has agreed to it.
 claim before sandbox.start_over() { dialog.confirm returned true }

@@ -111,7 +111,13 @@ pub fn World.release(edit self) {
 
 // `cost` is what a pour takes from the cupboard.
 fn World.use_tool(edit self, cost: Size) {
+  proved require cost > 0
   claim every number, earlier in old @people { is_not_set_back(@people[number], earlier) }
+
+  // It pours one splash or one drop at most, and pays for it.
+  claim @splashes.size + @darkness.drops.size <= old @splashes.size + old @darkness.drops.size + 1
+  claim (identical(@splashes, old @splashes) and @darkness.drops.size == old @darkness.drops.size)
+    or (old @hand is some(was) and @cupboard.has_paid_for(was.tool, old @cupboard))
 
   edit held = @hand else return
   if held.tool.is_poured() and not @cupboard.spend(held.tool, cost) { return }
