@@ -180,3 +180,38 @@ test "nothing that's pressed at random breaks the page" {
   tab.run_random_steps(30)
   expect tab.title() == "Mopping Up the Dark"
 }
+
+// A step is bare paper, unlike the ink and the wall behind it.
+fn has_step(tab: BrowserTab, x: F64, y: F64) -> Bool {
+  seen = color(tab, x, y)
+  (seen.r, seen.g, seen.b) == (244, 239, 227)
+}
+
+fn has_shut_hatch(tab: BrowserTab) -> Bool {
+  [187.0, 204.0].map(x => color(tab, x, 4.0)).all(it => (it.r, it.g, it.b) == (154, 107, 53))
+}
+
+test "every step that ink meets is painted, up to a roof hatch that a press doesn't open" {
+  set_time_limit(5m)
+  tab = open_tower()
+  title = each("Free play", "Bubble Bath", "Last Tuesday", "Rush Job", "Lights Out")
+  if title != "Free play" { helpers.start_shift(tab, title) }
+  wait(200ms)
+  tab.screenshot("hatch-{title.replace(" ", "-")}")
+  for row in 1..tower.rows - 1 {
+    for column in 17..26 {
+      (x, y) = (tower.tile_middle(column), tower.tile_middle(row))
+      if tower.tile_at(x, y) == :step { expect has_step(tab, x, y) }
+    }
+  }
+
+  expect has_step(tab, 204.0, 20.0) and not has_step(tab, 204.0, 44.0) and has_shut_hatch(tab)
+
+  // The glove is used since Night would take a drop from the sky.
+  sky = drops(tab, "Night sky")
+  tab.press("5")
+  click_at(tab, 196.0, 4.0)
+  wait(1s)
+  expect has_shut_hatch(tab) and drops(tab, "Night sky") == sky
+  expect drops(tab, "Drops of dark") == 4663
+}

@@ -17,7 +17,7 @@ pub fn paint_back(pen: Pen) {
     furniture.paint(pen, room)
   }
 
-  for floor in 0..tower.top_floor { paint_banister(pen, floor) }
+  for floor in 0..tower.floor_count { paint_banister(pen, floor) }
   paint_crown(pen)
 }
 
@@ -28,7 +28,8 @@ pub fn paint_front(pen: Pen) {
     paint_ceiling(pen, floor)
   }
 
-  for floor in 0..tower.top_floor { paint_steps(pen, floor) }
+  for floor in 0..tower.floor_count { paint_steps(pen, floor) }
+  paint_hatch(pen)
   brush.panel(
     pen,
     area(-14.0, tower.floor_y(0), tower.width + 28.0, tile_size),
@@ -82,6 +83,25 @@ fn paint_steps(pen: Pen, floor: Floor) {
     block = area(tower.stairs_left + offset, tower.floor_y(floor) - offset, tile_size, tile_size)
     brush.panel(pen, block, brush.paper, edge: 1.1)
   }
+}
+
+// Where the top flight meets the roof. It's padlocked and isn't red, since it never opens.
+fn paint_hatch(pen: Pen) {
+  lid = Area { left: tower.stair_hole_left, top: 0.0, right: tower.stairs_right, bottom: tile_size }
+  brush.panel(pen, lid.grown(1.5), brush.wood, edge: 1.7)
+  for x in [lid.left + tile_size, lid.right - tile_size] {
+    brush.line(pen, at(x, lid.top - 1.0), at(x, lid.bottom + 1.0), 0.9)
+  }
+
+  lock = area(lid.middle_x() - 3.0, lid.bottom + 2.0, 6.0, 5.0)
+  brush.curve(
+    pen,
+    at(lock.left + 1.0, lock.top),
+    at(lock.middle_x(), lock.top - 9.0),
+    at(lock.right - 1.0, lock.top),
+    1.6,
+  )
+  brush.panel(pen, lock, brush.amber, edge: 0.9)
 }
 
 fn paint_walls(pen: Pen, floor: Floor) {

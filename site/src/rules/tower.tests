@@ -1,3 +1,5 @@
+import ./windows
+
 expect floor_y(0) == 720.0 and floor_y(top_floor) == 80.0
 
 test "someone who stands on a floor is on that floor" {
@@ -49,4 +51,9 @@ test "each window is a pane between a room and the outdoors" {
   expect nearest_window(x, y) == number and tile_at(x, y) == :pane
   expect tile_at(x - facing.x * tile_size, y - facing.y * tile_size) == :air
   expect tile_at(x + facing.x * tile_size, y + facing.y * tile_size) == :wall
+}
+
+test "the hatch over the top flight is roof, and none of the 20 windows" {
+  x = each(185.0, 196.0, 207.0)
+  expect tile_at(x, 4.0) == :wall and windows.pressed_at(x, 4.0) is none and openings.size == 20
 }
