@@ -1,3 +1,4 @@
+import ./best_times { BestTimes }
 import ./darkness { Darkness }
 import ./drop
 import ./tower
@@ -121,4 +122,106 @@ test "free play is under way once it's touched, and a shift once its card is dis
   expect not free.is_under_way() and not Game.at_card_of(:rush_job).is_under_way()
   if each(true, false) { free.press(:water, 250.0, 690.0) } else { free.set_all_windows(true) }
   expect free.is_under_way() and started(:rush_job).is_under_way()
+}
+
+// Lights Out, lost with its goal kept up for this long.
+fn lost_after_holding(ticks: Int) -> Game {
+  var game = unstaffed()
+  run(edit game, 60 * 60 - ticks)
+  darken_marked_rooms(edit game)
+  run(edit game, ticks)
+  expect attempt_of(game).stage == :lost
+  game
+}
+
+test "overtime begins with the tower as the deadline left it, however long the card was up" {
+  set_time_limit(120s)
+  job = each(Shift.all)
+  var game = started(job)
+  game.attempt = Attempt { ..attempt_of(game), ticks: job.deadline() - 30 }
+  game.set_all_windows(true)
+  game.press(if job == :lights_out { :wax } else { shift.first_tool(job) }, 250.0, 690.0)
+  run(edit game, 30)
+  lost = copy game
+  expect attempt_of(lost).stage == :lost
+
+  // Only Lights Out can be lost in a spotless tower, where the crew don't keep still.
+  run(edit game, 60 * 60)
+  expect (game.world.people != lost.world.people) == (job == :lights_out)
+  game.press(shift.first_tool(job), 250.0, 690.0)
+  game.set_all_windows(false)
+  game.toggle_pause()
+
+  game.start_overtime()
+  expect game.world == lost.world and game.is_under_way()
+  expect attempt_of(game).ticks_of_overtime() == 0
+  run(edit game, 10)
+  expect game.world != lost.world and attempt_of(game).ticks_of_overtime() == 10
+}
+
+test "overtime carries on the seconds held, and finishes the shift without winning it" {
+  held = each(1, 4 * 60, 10 * 60 - 1)
+  var game = lost_after_holding(held)
+  game.start_overtime()
+  run(edit game, 10 * 60 - held - 1)
+  expect attempt_of(game).stage == :in_overtime
+  run(edit game, 1)
+  expect attempt_of(game).stage == :finished and attempt_of(game).ticks == 70 * 60 - held
+  expect not game.is_under_way()
+
+  var best = BestTimes()
+  best.add_result(attempt_of(game))
+  expect best == BestTimes()
+
+  finished = copy game
+  game.start_overtime()
+  darken(edit game, 0)
+  run(edit game, 60)
+  expect game == finished
+}
+
+test "overtime has no limit, and a stray drop still sends the seconds held back to zero" {
+  set_time_limit(120s)
+  var game = lost_after_holding(4 * 60)
+  game.start_overtime()
+  darken(edit game, 0)
+  expect attempt_of(game).ticks_held == 0
+  run(edit game, 61 * 60 * 60)
+  expect attempt_of(game).stage == :in_overtime
+  expect attempt_of(game).ticks_of_overtime() == 61 * 60 * 60
+}
+
+test "a last drop that leaves a tick too late finishes the shift in overtime" {
+  var game = started(:rush_job)
+  game.world.people.clear()
+  game.world.darkness = Darkness([drop.Drop.at(12.0, 688.0) else panic("that's in a wall")])
+  game.attempt = Attempt { ..attempt_of(game), ticks: 150 * 60 - 1 }
+  run(edit game, 1)
+  game.start_overtime()
+  game.set_all_windows(true)
+  run(edit game, 60)
+  expect attempt_of(game).stage == :finished and attempt_of(game).ticks == 150 * 60 + 1
+}
+
+test "in overtime a tap costs the same, and a pause or a dialog stops the clock and the pour" {
+  var game = lost_after_holding(60)
+  game.start_overtime()
+  game.press(:wax, -100.0, 0.0)
+  expect game.world.cupboard.left_of(:wax) == :only(5 * 60 - 6) and game.world.hand is not none
+  if each(true, false) { game.toggle_pause() } else { game.set_under_dialog(true) }
+  stopped = copy game
+  run(edit game, 60)
+  expect game == stopped and game.world.hand is none
+}
+
+test "only a lost shift has overtime" {
+  var won = unstaffed()
+  darken_marked_rooms(edit won)
+  run(edit won, 10 * 60)
+  expect attempt_of(won).stage == :won
+  for before in [won, Game.free_play(1), Game.at_card_of(:lights_out), started(:lights_out)] {
+    var game = copy before
+    game.start_overtime()
+    expect game == before
+  }
 }
