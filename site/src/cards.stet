@@ -75,6 +75,14 @@ fn left_over(job: Shift) -> Text {
   "Left over: {amounts.join(", ")}."
 }
 
+action work_overtime() {
+  skip if running
+
+  sandbox.start_overtime()
+  await next_draw()
+  Window.focus("stage")
+}
+
 // It lies over the tray and isn't a dialog, so that the tower stays in view. The focus goes to the
 // card and not to a button, which a last press of Space would set off.
 pub view EndCard() {
@@ -90,17 +98,18 @@ pub view EndCard() {
     aria-describedby="details"
   >
     <h2 id="verdict">
-      if attempt.stage == :won {
-        "Won in {figures.time_taken(attempt.ticks)}"
-      } else {
-        "Out of time"
+      match attempt.stage {
+        :won => "Won in {figures.time_taken(attempt.ticks)}"
+        :finished => "Finished in {figures.time_taken(attempt.ticks)}"
+        else => "Out of time"
       }
     </h2>
     <BestTime job={attempt.shift}/>
     <p class="details" id="details">
-      if attempt.stage == :won { {left_over(attempt.shift)} } else { {left_undone(attempt)} }
+      if attempt.stage == :lost { {left_undone(attempt)} } else { {left_over(attempt.shift)} }
     </p>
     <footer>
+      if attempt.stage == :lost { <button on.click={work_overtime()}>"Overtime"</button> }
       <button on.click={shift_list.go_to(attempt.shift)}>"Try again"</button>
       <button on.click={shift_list.go_to(attempt.shift.next())}>"Next shift"</button>
       <button on.click={shift_list.go_to(none)}>"Free play"</button>

@@ -1,6 +1,7 @@
 import test_tabs { BrowserTab, css, wait }
 import ./helpers {
-  click_at, clock, drops, open_card, open_tower, put_lights_out, start_shift, wait_in_small_window,
+  click_at, clock, drops, left_of, open_card, open_tower, put_lights_out, start_shift,
+  wait_in_small_window,
 }
 
 with test_tabs
@@ -63,6 +64,119 @@ test "ten seconds that are cut short by the deadline lose, and the card says by 
   put_lights_out(tab)
   wait_in_small_window(tab, 10s)
   expect result(tab) == ["Out of time", "The rooms were right, but only for 9.8 s of the ten."]
+}
+
+fn buttons(tab: BrowserTab) -> List<Text> { tab.texts(css(".result button")) }
+
+const usual_buttons: List<Text> = ["Try again", "Next shift", "Free play"]
+
+// The figures, and a grid of points in the tower that's fine enough to catch the crew.
+fn appearance(tab: BrowserTab) -> (List<Text>, List<Int>) {
+  points = List.filled_by(9 * 64, n => (4.0 + 8.0 * F64(n % 64), 60.0 + 80.0 * F64(n / 64)))
+  (
+    tab.texts(css(".bulletin, .ledger, .windows")),
+    points.map(((x, y)) => helpers.lightness(tab, x, y)),
+  )
+}
+
+test "overtime takes up Bubble Bath where the deadline left it, and the clock counts up" {
+  set_time_limit(15m)
+  tab = open_tower()
+  start_shift(tab, "Bubble Bath")
+  tab.press("w")
+  click_at(tab, 100.0, 700.0)
+  wait_in_small_window(tab, 179s)
+  tray = tab.texts(css(".tray"))
+  wait(1s)
+  expect buttons(tab) == ["Overtime"] + usual_buttons
+  at_deadline = appearance(tab)
+
+  tab.set_frame_rate(1)
+  wait(60s)
+  tab.set_frame_rate(15)
+  tab.click("Overtime")
+
+  // The pause lets a frame be painted without a tick.
+  tab.press("p")
+  wait(2s)
+  expect result(tab).is_empty() and tab.texts(css(".clock.nearly-up")) == ["+0:00"]
+  expect appearance(tab) == at_deadline and tab.texts(css(".tray")) == tray
+  expect tab.is_enabled("Shut all windows")
+
+  tab.press("p")
+  wait_in_small_window(tab, 61.5s)
+  expect tab.texts(css(".clock.nearly-up")) == ["+1:01"] and drops(tab, "Foam") == 0
+  for x in [60.0, 160.0, 260.0, 356.0, 460.0] { click_at(tab, x, 712.0) }
+  wait(500ms)
+  tab.screenshot("overtime")
+  expect drops(tab, "Foam") > 0 and left_of(tab, "soap") == "89.4 s"
+}
+
+test "overtime finishes Lights Out's count of seconds, and that's no best time" {
+  set_time_limit(10m)
+  tab = open_tower()
+  start_shift(tab, "Lights Out")
+  has_won = each(true, false)
+  if has_won {
+    put_lights_out(tab)
+    wait_in_small_window(tab, 10s)
+    expect result(tab)[0] == "Won in 0:10.0" and buttons(tab) == usual_buttons
+    tab.click("Try again")
+    tab.click("Start the shift")
+  }
+
+  saved = tab.stored(:local, "best-time/lights_out")
+  wait_in_small_window(tab, 56s)
+  put_lights_out(tab)
+  wait_in_small_window(tab, 5s)
+  expect result(tab) == ["Out of time", "The rooms were right, but only for 4.0 s of the ten."]
+
+  // Overtime ends a pause that was begun under the card.
+  tab.press("p")
+  tab.click("Overtime")
+  wait_in_small_window(tab, 5.8s)
+  expect result(tab).is_empty() and tab.is_visible("Held for 9.8 s")
+  wait(200ms)
+  tab.screenshot("finished")
+  expect result(tab) == ["Finished in 1:06.0", "Left over: Wax 4.4 s, Banana 6, Night 2.7 s."]
+  expect buttons(tab) == usual_buttons and tab.is_focused(css(".result")) and clock(tab) == "+0:06"
+  expect tab.texts(css(".best")) == [if has_won { "Best 0:10.0" } else { "No best time" }]
+  expect tab.stored(:local, "best-time/lights_out") == saved and (saved is not none) == has_won
+}
+
+test "the key that starts overtime drops no lamp, and the next keys go to the tower" {
+  set_time_limit(10m)
+  tab = open_tower()
+  start_shift(tab, "Last Tuesday")
+  wait_in_small_window(tab, 120s)
+  tab.press("tab")
+  expect tab.is_focused("Overtime")
+  key = each("enter", "space")
+  tab.key_down(key)
+  wait(200ms)
+  tab.key_repeat(key)
+  tab.key_up(key)
+  wait(200ms)
+  expect clock(tab) == "+0:00" and left_of(tab, "lamp") == "30"
+
+  // The aim starts at (252, 364), and is red just round its middle.
+  for arrow in ["right", "right", "up"] { tab.press(arrow) }
+  wait(200ms)
+  expect helpers.is_red(tab, 273.0, 356.0) and not helpers.is_red(tab, 257.0, 364.0)
+  tab.press("space")
+  expect left_of(tab, "lamp") == "29"
+}
+
+test "overtime that's over in its first frame still leaves the focus on the card" {
+  set_time_limit(5m)
+  tab = open_tower()
+  start_shift(tab, "Lights Out")
+  wait_in_small_window(tab, 50.07s)
+  put_lights_out(tab)
+  wait_in_small_window(tab, 10s)
+  tab.click("Overtime")
+  wait(200ms)
+  expect result(tab)[0] == "Finished in 1:00.1" and tab.is_focused(css(".result"))
 }
 
 // Each match is wholly in the window, and has nothing that spills out of it sideways.

@@ -140,3 +140,43 @@ test "free play after a shift has a full tower, all its windows and no allowance
   wait(200ms)
   expect tab.is_visible("Shut all windows") and drops(tab, "Night sky") > 100
 }
+
+test "overtime stops whenever the shift would, and leaving it asks first" {
+  set_time_limit(15m)
+  tab = open_tower()
+  start_shift(tab, "Rush Job")
+  tab.press("w")
+  helpers.wait_in_small_window(tab, 150s)
+  tab.click("Overtime")
+  wait(2s)
+  before = figures(tab)
+  expect clock(tab) == "+0:02"
+
+  tab.set_frame_rate(1)
+  for (stop, go_on) in [("Pause", "Resume"), ("Start over", "Cancel")] {
+    tab.click(stop)
+    wait(60s)
+    tab.click(go_on)
+    expect figures(tab) == before
+  }
+
+  tab.hide()
+  wait(60s)
+  expect figures(tab) == before
+  tab.show()
+
+  open_card(tab, "Last Tuesday")
+  expect tab.is_visible("Leave Rush Job?")
+  wait(60s)
+  tab.click("Cancel")
+  tab.click("Close")
+  expect figures(tab) == before
+  tab.set_frame_rate(15)
+  wait(2.5s)
+  expect clock(tab) == "+0:04"
+
+  tab.click("Start over")
+  tab.click("Restart the shift")
+  expect tab.texts(css("dialog h2")) == ["Rush Job"] and tab.is_visible("Start the shift")
+  expect clock(tab) == "2:30" and tab.count(css(".nearly-up")) == 0
+}

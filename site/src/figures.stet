@@ -13,7 +13,13 @@ pub fn clock(ticks: Int) -> Text {
 expect clock(180 * 60) == "3:00" and clock(59 * 60 + 1) == "1:00" and clock(1) == "0:01"
 expect clock(0) == "0:00"
 
-// How long a win took. It's rounded up, so that it never flatters.
+// The time since the deadline, which is rounded down.
+pub fn overtime(ticks: Int) -> Text { "+{clock(ticks / ticks_per_second * ticks_per_second)}" }
+
+expect overtime(0) == "+0:00" and overtime(59) == "+0:00" and overtime(60) == "+0:01"
+expect overtime(3690) == "+1:01" and overtime(100 * 3600) == "+100:00"
+
+// How long a job took. It's rounded up, so that it never flatters.
 pub fn time_taken(ticks: Int) -> Text {
   tenths = ticks.ceil_div(ticks_per_tenth)
   "{clock(tenths / 10 * ticks_per_second)}.{tenths % 10}"

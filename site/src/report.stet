@@ -6,7 +6,7 @@ import ./rules/news { News }
 import ./rules/tower { room_count }
 import ./sandbox
 
-// The clock turns red for these.
+// The clock turns red for these, and stays red in overtime.
 const last_ticks = 10 * ticks_per_second
 
 live latest = news.latest(sandbox.game.world.darkness, sandbox.game.world.windows)
@@ -16,7 +16,11 @@ pub view Report() {
     if sandbox.attempt is some(attempt) {
       <h1><em>{attempt.shift.title}</em></h1>
       <p class="clock" class.nearly-up={attempt.ticks_left() <= last_ticks} role="timer">
-        {figures.clock(attempt.ticks_left())}
+        if attempt.ticks_of_overtime() is some(ticks) {
+          {figures.overtime(ticks)}
+        } else {
+          {figures.clock(attempt.ticks_left())}
+        }
       </p>
     } else {
       <h1>"Mopping Up " <em>"the Dark"</em></h1>

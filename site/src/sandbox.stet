@@ -40,6 +40,7 @@ pub fn tick() {
 
 pub fn start_over() { switch_to(@shift) }
 pub fn dismiss_card() { @game.dismiss_card() }
+pub fn start_overtime() { @game.start_overtime() }
 pub fn set_under_dialog(is_under: Bool) { @game.set_under_dialog(is_under) }
 pub fn press(x: F64, y: F64) { @game.press(@tool, x, y) }
 pub fn move_hand(x: F64, y: F64) { @game.move_hand(x, y) }
