@@ -124,7 +124,7 @@ h1 em { display: block; font-size: 2.7rem; font-weight: 700; letter-spacing: -0.
 .result { grid-area: tray; display: grid; gap: 0.5rem; outline: none }
 .tray:has(+ .result) { visibility: hidden }
 .result h2, .result p { margin: 0; line-height: 1.3 }
-.result h2 { font-size: 1.6rem; font-style: italic; font-weight: 700; white-space: nowrap }
+.result h2 { font-size: 1.6rem; font-style: italic; font-weight: 700 }
 .result footer { display: grid; gap: 0.4rem }
 .result button { background: var(--white); border: 1.5px solid var(--ink) }
 .result button:hover { background: var(--paper) }
@@ -173,10 +173,10 @@ dialog.docket { width: min(28rem, 100vw - 1.5rem); max-width: none; max-height: 
   .tools .unavailable .left { font-size: 0.68rem; line-height: 0.75rem }
   .result { grid-template-columns: 1fr auto; gap: 0 0.5rem; align-content: space-between; align-items: baseline }
   .result { background: var(--paper); border: 2px solid var(--ink); border-radius: 0.5rem }
-  .result h2 { font-size: 1.3rem }
+  .result h2 { font-size: 1.3rem; white-space: nowrap }
   .result p { font-size: 0.88rem }
   .result .details, .result footer { grid-column: 1 / -1 }
-  .result footer { grid-template-columns: repeat(3, 1fr) }
+  .result footer { grid-auto-flow: column; grid-auto-columns: 1fr }
   .result button { padding-inline: 0.3rem; white-space: nowrap }
   .controls { justify-content: center; padding-top: 0 }
   .controls .windows { width: auto }
@@ -191,7 +191,9 @@ dialog.docket { width: min(28rem, 100vw - 1.5rem); max-width: none; max-height: 
   .room-for-news { display: block; visibility: hidden }
   .room-for-news::before { content: attr(data-line) }
 
-  .on-shift { grid-template-columns: auto 1fr auto; column-gap: 0.5rem; white-space: nowrap }
+  /* Overtime's clock has no longest reading. If the line is ever too full, the title gives way. */
+  .on-shift { grid-template-columns: minmax(0, max-content) 1fr auto; column-gap: 0.5rem; white-space: nowrap }
+  .on-shift h1 { padding-right: 0.1rem; overflow-x: clip; text-overflow: ellipsis }
   .on-shift h1 em, .clock { margin: 0; font-size: 1.3rem }
   .clock { justify-self: start; padding: 0.1rem 0.4rem; color: var(--white); background: var(--ink); border-radius: var(--radius) }
   .clock.nearly-up { color: var(--white); background: var(--vermilion) }
@@ -199,9 +201,16 @@ dialog.docket { width: min(28rem, 100vw - 1.5rem); max-width: none; max-height: 
   .progress { font-size: 0.88rem }
 }
 
-/* The longest news still takes only two lines on most phones. */
+/* On most phones the longest news still takes only two lines, and a card's four buttons one. */
 @media (max-width: 25rem) {
   .news, .room-for-news { font-size: 0.8rem }
+  .result footer { gap: 0.25rem }
+  .result button { padding-inline: 0.15rem; font-size: 0.88rem }
+}
+
+/* The narrowest phones need room for overtime's clock. */
+@media (max-width: 22rem) {
+  .on-shift h1 em, .on-shift .score strong, .clock { font-size: 1.1rem }
 }
 
 /* A phone on its side has the bars next to the picture. */

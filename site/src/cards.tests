@@ -1,4 +1,4 @@
-import test_tabs { BrowserTab, css, wait }
+import test_tabs { BoundingBox, BrowserTab, css, wait }
 import ./helpers {
   click_at, clock, drops, left_of, open_card, open_tower, put_lights_out, start_shift,
   wait_in_small_window,
@@ -213,4 +213,56 @@ test "on a phone nothing is cut off, and the picture stays put from card to card
   expect_readable(tab, ".result, .result button, .clock", width, height)
   expect tab.bounding_box(css("canvas")) == stage
   expect not tab.bounding_box(css(".result")).overlaps(stage)
+}
+
+const phones: List<(Int, Int)> = [(390, 844), (844, 390), (320, 568)]
+
+// Where the picture is on each phone, on all of which what `selector` matches has to be readable.
+fn places_on_phones(tab: BrowserTab, selector: Str, picture: Str) -> List<BoundingBox> {
+  places = phones.map(((width, height)) => {
+    tab.resize(width, height)
+    wait(70ms)
+    tab.screenshot("{picture}-{width}")
+    expect_readable(tab, "html, .report, h1, .clock, .score, .totals, .controls", width, height)
+    expect_readable(tab, selector, width, height)
+    expect not tab.bounding_box(css(".clock")).overlaps(tab.bounding_box(css(".score")))
+    tab.bounding_box(css("canvas"))
+  })
+
+  tab.resize(320, 180)
+  places
+}
+
+// Last Tuesday has the longest title, and with its skylights shut it never ends.
+test "on a phone Overtime can be pressed, and the picture stays put for ten minutes of it" {
+  set_time_limit(20m)
+  tab = open_tower()
+  start_shift(tab, "Last Tuesday")
+  places = places_on_phones(tab, ".tools button", "in-time")
+  wait(120s)
+  expect places_on_phones(tab, ".result, .result button", "out-of-time") == places
+  expect buttons(tab) == ["Overtime"] + usual_buttons
+
+  tab.resize(320, 568)
+  tab.tap("Overtime")
+  expect places_on_phones(tab, ".tools button", "overtime") == places
+  wait(10m)
+  expect places_on_phones(tab, ".tools button", "ten-minutes") == places and clock(tab) == "+10:00"
+}
+
+// Lights Out's cards have the most to say.
+test "on a phone the picture stays put as overtime ends" {
+  set_time_limit(10m)
+  tab = open_tower()
+  start_shift(tab, "Lights Out")
+  wait_in_small_window(tab, 56s)
+  put_lights_out(tab)
+  places = places_on_phones(tab, ".tools button", "holding")
+  wait(4s)
+  expect places_on_phones(tab, ".result, .result button", "cut-short") == places
+  tab.click("Overtime")
+  expect places_on_phones(tab, ".tools button", "holding-on") == places
+  wait(6s)
+  expect places_on_phones(tab, ".result, .result h2, .result button", "finished") == places
+  expect result(tab)[0] == "Finished in 1:06.0"
 }
