@@ -91,7 +91,8 @@ pub fn Game.is_under_way(self) -> Bool {
 
 // Free play has no clock to be off.
 spec fn Game.is_off_the_clock(self) -> Bool {
-  @attempt is some(attempt) and (not attempt.is_in_play() or @is_paused or @is_under_dialog)
+  @attempt is some(attempt)
+    and (attempt.stage is not :under_way | :in_overtime or @is_paused or @is_under_dialog)
 }
 
 // A gesture would end a pause, but nothing else that stops the clock.

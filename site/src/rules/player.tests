@@ -212,3 +212,23 @@ test "opening and shutting windows at random loses each shift too" {
   var dice = Dice(1)
   work_only_windows(each(Shift.all), 10, each(0.05, 0.5), edit dice)
 }
+
+test "the crew finish Rush Job in overtime just as they would have with no deadline" {
+  set_time_limit(300s)
+  var world = Shift.rush_job.first_world(), ticks = 0
+  world.windows.set_all(true)
+  while not world.darkness.drops.is_empty() {
+    world.advance()
+    ticks += 1
+  }
+
+  var game = Game.at_card_of(:rush_job)
+  game.dismiss_card()
+  game.set_all_windows(true)
+  while game.is_under_way() { game.advance() }
+  for _ in 0..600 { game.advance() }
+  game.start_overtime()
+  while game.is_under_way() { game.advance() }
+  expect game.attempt is some(attempt) and attempt.stage == :finished and attempt.ticks == ticks
+  expect game.world == world
+}
