@@ -1,0 +1,86 @@
+#!/usr/bin/env node
+// The picture comes back by itself after the browser has reset its graphics.
+import assert from "node:assert/strict";
+import { createHash } from "node:crypto";
+import { withTab } from "./support/chromium.mjs";
+
+// This runs in the page. Frames come only when they're asked for, 15 to a second, so that a slow
+// machine changes nothing.
+function installStandIns() {
+  let now = 0, waiting = [];
+  window.requestAnimationFrame = callback => waiting.push(callback);
+  window.runFrames = async count => {
+    for (let frame = 0; frame < count; frame++) {
+      now += 1000 / 15;
+      for (const callback of waiting.splice(0)) callback(now);
+      await new Promise(done => setTimeout(done));
+    }
+  };
+
+  // This has the sheets that aren't in the document, too.
+  window.pens = new Set();
+  const getContext = HTMLCanvasElement.prototype.getContext;
+  HTMLCanvasElement.prototype.getContext = function (...values) {
+    const pen = getContext.apply(this, values);
+    pens.add(pen);
+    return pen;
+  };
+
+  // As in the HTML standard, a canvas comes back blank, and with its pen's settings forgotten.
+  window.loseAndRestore = pen => {
+    for (const name of ["contextlost", "contextrestored"]) {
+      pen.reset();
+      pen.canvas.dispatchEvent(new Event(name));
+    }
+  };
+}
+
+await withTab(["--disable-gpu"], async tab => {
+  const wait = seconds => tab.call(count => runFrames(count), Math.ceil(seconds * 15));
+  const figures = () => tab.texts(".clock, .ledger dd, .left");
+  const resetAll = () => tab.call(() => pens.forEach(loseAndRestore));
+
+  // At 1,200 by 892 a unit is one pixel, and the tower's corner is at (344, 142).
+  const pressTower = (x, y) => tab.clickAt(x + 344, y + 142);
+
+  async function picture() {
+    const data = await tab.call(() => document.querySelector("canvas").toDataURL());
+    return createHash("sha256").update(data).digest("hex");
+  }
+
+  async function open(title) {
+    await tab.load();
+    if (title !== "Free play") {
+      for (const label of ["Shifts", title, "Start the shift"]) await tab.click(label);
+    }
+
+    await wait(0.2);
+  }
+
+  async function expectToOutlastTwoResets(game) {
+    await tab.click("Pause");
+    await wait(0.2);
+    const before = [await picture(), await figures()];
+    for (const reset of ["first", "second"]) {
+      await resetAll();
+      await wait(1);
+      assert.deepEqual([await picture(), await figures()], before, `${game}, after a ${reset} reset`);
+    }
+  }
+
+  await tab.beforeEachLoad(installStandIns);
+  await tab.resize(1200, 892);
+
+  await open("Bubble Bath");
+  await pressTower(100, 700);
+  await wait(1);
+  await expectToOutlastTwoResets("Bubble Bath");
+  for (const skylight of [432, 80]) await pressTower(skylight, 4);
+  assert.deepEqual(await tab.texts(".windows, .tool-soap .left"), ["89.9 s", "Shut all windows"]);
+
+  await open("Free play");
+  await tab.click("Open all windows");
+  const inSky = async () => Number((await tab.texts(".totals b"))[1].replace(",", ""));
+  while (await inSky() < 4663 / 2) await wait(1);
+  await expectToOutlastTwoResets("free play");
+});
