@@ -17,11 +17,14 @@ function installStandIns() {
     }
   };
 
-  // This has the sheets that aren't in the document, too.
-  window.pens = new Set();
+  // The pens that have been asked for since the picture was last sized. Most of their canvases
+  // aren't in the document.
+  const pens = new Set();
+  window.pensInUse = () => [...pens];
   const getContext = HTMLCanvasElement.prototype.getContext;
   HTMLCanvasElement.prototype.getContext = function (...values) {
     const pen = getContext.apply(this, values);
+    if (this.isConnected) pens.clear();
     pens.add(pen);
     return pen;
   };
@@ -38,7 +41,7 @@ function installStandIns() {
 await withTab(["--disable-gpu"], async tab => {
   const wait = seconds => tab.call(count => runFrames(count), Math.ceil(seconds * 15));
   const figures = () => tab.texts(".clock, .ledger dd, .left");
-  const resetAll = () => tab.call(() => pens.forEach(loseAndRestore));
+  const resetAll = () => tab.call(() => pensInUse().forEach(loseAndRestore));
 
   // At 1,200 by 892 a unit is one pixel, and the tower's corner is at (344, 142).
   const pressTower = (x, y) => tab.clickAt(x + 344, y + 142);
@@ -83,4 +86,24 @@ await withTab(["--disable-gpu"], async tab => {
   const inSky = async () => Number((await tab.texts(".totals b"))[1].replace(",", ""));
   while (await inSky() < 4663 / 2) await wait(1);
   await expectToOutlastTwoResets("free play");
+
+  // Whichever canvas is lost, and whenever, the picture is the one that new canvases would get.
+  // Pouring Night back makes the page paint the sky again, which brings up its spare sheet.
+  await open("Lights Out");
+  const canvasCount = await tab.call(() => pensInUse().length);
+  assert(canvasCount > 1);
+  for (let lost = 0; lost < canvasCount; lost++) {
+    await tab.call(lost => loseAndRestore(pensInUse()[lost]), lost);
+    await pressTower(440, 680);
+    await wait(0.2);
+    await tab.click("Pause");
+    await wait(2.5);
+    const mended = await picture();
+    for (const width of [1190, 1200]) {
+      await tab.resize(width, 892);
+      await wait(0.1);
+    }
+
+    assert.equal(mended, await picture(), `after losing canvas ${lost} in a running game`);
+  }
 });
