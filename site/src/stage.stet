@@ -144,7 +144,10 @@ fn animate(canvas: HTMLCanvasElement) {
     }
 
     (width, height) = pixel_size(canvas)
-    if not scene.has_size(width, height) { scene = Scene(canvas, width, height) }
+    if not scene.has_size(width, height) or scene.has_been_wiped() {
+      scene = Scene(canvas, width, height)
+    }
+
     scene.paint(sandbox.game.world, sandbox.shift, sandbox.brightness)
     if @is_aim_shown { scene.paint_aim(@aim) }
   }

@@ -83,7 +83,10 @@ function tabFor(browser, send, url) {
     async load() {
       await send("Page.navigate", { url });
       await tab.call(async () => {
-        while (!document.querySelector("canvas")) await new Promise(done => setTimeout(done, 20));
+        while (!document.querySelector("canvas")) {
+          if (performance.now() > 60_000) throw Error("the page has no canvas");
+          await new Promise(done => setTimeout(done, 20));
+        }
       });
     },
 

@@ -17,6 +17,7 @@ pub fn NightSheet.new(first: Pen, second: Pen, view: Area) -> NightSheet {
 }
 
 pub fn NightSheet.picture(self) -> Pen { @shown.pen }
+pub fn NightSheet.pens(self) -> List<Pen> { [@shown.pen, @spare.pen] }
 
 pub fn NightSheet.update(edit self, strokes: Int) {
   if strokes >= @shown.strokes { return @shown.paint_up_to(strokes, @view) }

@@ -61,6 +61,14 @@ pub fn Scene.has_size(self, width: Int, height: Int) -> Bool {
   @pen.canvas.width == width and @pen.canvas.height == height
 }
 
+// A browser that resets its graphics gives each canvas back blank, in its own time, and with its
+// pen's transform forgotten. The view has a margin, so `pen_for` never sets the identity.
+pub fn Scene.has_been_wiped(self) -> Bool {
+  // There's no use in painting until the canvas is back. Not every browser can tell.
+  if @pen.is_context_lost() catch _ { false } { return false }
+  ([@pen, @back, @front] + @night.pens()).any(pen => pen.get_transform().is_identity)
+}
+
 pub fn Scene.paint(edit self, world: World, job: Shift?, brightness: [Int]) {
   @paint_sky(world.darkness.sky)
   if world.darkness.drops.is_empty() { lighting.paint_halo(@pen) }
