@@ -1,0 +1,58 @@
+import ./staging { count, deserted }
+import ./world { World }
+
+fn drag_wax(edit world: World, from: F64, to: F64, y: F64) {
+  world.press(:wax, from, y)
+  for tick in 1..=120 {
+    world.move_hand(from + (to - from) * F64(tick) / 120.0, y)
+    world.advance()
+  }
+
+  world.release()
+}
+
+// A full tower that has been waxed all over, and then given three lamps on each floor.
+fn ablaze(seed: Int) -> World {
+  var world = World(seed)
+  for floor in tower.floors {
+    inside = tower.interior(floor).grown(-20.0)
+    drag_wax(edit world, inside.left, inside.right, tower.floor_y(floor) - 54.0)
+    drag_wax(edit world, inside.right, inside.left, tower.floor_y(floor) - 24.0)
+  }
+
+  for floor in tower.floors {
+    for x in [100.0, 260.0, 420.0] {
+      world.press(:lamp, x, tower.floor_y(floor) - 24.0)
+      for _ in 0..36 { world.advance() }
+    }
+  }
+
+  world.release()
+  world
+}
+
+test "after a big fire, the crew finish in 15 minutes by either lobby window" {
+  set_time_limit(15m)
+  (seed, window) = each((8, 0), (1, 1))
+  var world = ablaze(seed)
+  expect count(world, :smoldering) + count(world, :soot) > 3000
+  expect not world.windows.is_open.has(true)
+
+  world.windows.toggle(window)
+  expect staging.finishes_within(edit world, 15 * 60) and world.darkness.sky.darkness() == 4663
+}
+
+fn placed(form: drop.Form, x: F64, y: F64) -> Drop {
+  var made = Drop.at(x, y) else panic("that's in a wall")
+  made.become(form)
+  made
+}
+
+test "an ember lights the stains around it, but none on the ceiling below" {
+  (boards, ceiling) = (tower.floor_y(1) - 3.0, tower.interior(0).top + 3.0)
+  (y, unburned) = each((ceiling, 9), (boards, 0))
+  stains = List.filled_by(9, step => placed(:dried, 234.0 + 4.0 * F64(step), y))
+  var world = deserted([placed(:smoldering, 250.0, boards)] + stains)
+  staging.run(edit world, 2)
+  expect count(world, :dried) == unburned and count(world, :smoldering) == 10 - unburned
+}
