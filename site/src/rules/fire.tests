@@ -56,3 +56,47 @@ test "an ember lights the stains around it, but none on the ceiling below" {
   staging.run(edit world, 2)
   expect count(world, :dried) == unburned and count(world, :smoldering) == 10 - unburned
 }
+
+// Stains all over the top three floors, and lamps that are dropped among them now and then.
+fn with_random_fires(seed: Int) -> World {
+  var dice = Dice(seed), stains = List<Drop>()
+  top_floors = tower.Area { ..tower.interior(tower.top_floor), bottom: tower.floor_y(6) }
+  for _ in 0..400 {
+    (x, y) = point_in(top_floors, edit dice)
+    var stain = Drop.at(x, y, quirk: dice.roll()) else continue
+    stain.become(if dice.chance(0.8) { :dried } else { :glued })
+    stains.push(stain)
+  }
+
+  var world = deserted(stains, seed: seed)
+  for _ in 0..6 {
+    (x, y) = point_in(top_floors.grown(-20.0), edit dice)
+    staging.hold(edit world, :lamp, x, y, dice.between(1.0, 15.0).to_int_clamped())
+  }
+
+  world
+}
+
+fn point_in(area: tower.Area, edit dice: Dice) -> (F64, F64) {
+  (dice.between(area.left, area.right), dice.between(area.top, area.bottom))
+}
+
+test "once the last lamp has gone, no drop catches twice, and the fire is out in 90 seconds" {
+  set_time_limit(5m)
+  var world = with_random_fires(each(0..20))
+  while not world.props.is_empty() { world.advance() }
+
+  // No drop leaves a shut tower, so each keeps its index.
+  var has_caught = List.filled(world.darkness.drops.size, false)
+  for _ in 0..90 * 60 {
+    forms = world.darkness.drops.map(drop => drop.form)
+    world.advance()
+    for index, drop in world.darkness.drops {
+      if drop.form != :smoldering or forms[index] == :smoldering { continue }
+      expect not has_caught[index]
+      has_caught[index] = true
+    }
+  }
+
+  expect count(world, :smoldering) + count(world, :soot) == 0
+}
