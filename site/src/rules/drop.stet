@@ -16,6 +16,10 @@ pub table Form | is_liquid: Bool | is_airborne: Bool {
   on_clothes   | false           | false
 }
 
+// A drop is `spent` once it has caught fire, and then no spark can light it until a lamp has made
+// it `warmed`. Otherwise a fire could live for good on its own soot.
+pub type Burn = unburned | spent | warmed
+
 pub const ticks_per_second = 60
 
 // How near a drop's middle comes to a surface.
@@ -33,6 +37,7 @@ pub type Drop {
   pub readonly y: F64,
   pub readonly quirk: F64,
   pub readonly form: Form = :wet,
+  pub readonly burn: Burn = :unburned,
   pub vx: F64 = 0.0,
   pub vy: F64 = 0.0,
   pub age: Int = 0,
@@ -57,6 +62,11 @@ pub fn Drop.at(x: F64, y: F64, quirk: F64 = 0.5) -> Drop? {
 pub fn Drop.become(edit self, form: Form) {
   @form = if form == :dried and tower.is_over_shaft(@x, @y) { :wet } else { form }
   @age = 0
+  if form == :smoldering { @burn = :spent }
+}
+
+pub fn Drop.warm(edit self) {
+  if @burn == :spent { @burn = :warmed }
 }
 
 // How long it has had this form.

@@ -8,11 +8,14 @@ const spark_reach = 24.0
 const ticks_to_spread = 50
 pub const ticks_to_burn = 130
 
-// A hot bulb dries the wet ink that lies around it, and sets light to what's dry.
+// A hot bulb dries the wet ink that lies around it, and sets light to what's dry. It warms all of
+// its floor's stains, so that even a crust of old soot burns from end to end.
 pub fn heat(edit drops: [Drop], floor: Floor, x: F64, y: F64, edit dice: Dice) {
   for index in 0..drops.size {
-    if not is_heated(drops[index], floor, x, y) or not dice.chance(0.03) { continue }
+    if tower.floor_at(drops[index].y) != floor { continue }
     edit drop = drops[index]
+    if can_burn(drop) { drop.warm() }
+    if not is_heated(drop, x, y) or not dice.chance(0.03) { continue }
     if can_burn(drop) { drop.become(:smoldering) }
     if drop.form == :wet and not drop.is_buried and drop.tile_below() != :air {
       drop.become(:dried)
@@ -21,9 +24,7 @@ pub fn heat(edit drops: [Drop], floor: Floor, x: F64, y: F64, edit dice: Dice) {
 }
 
 // A bulb's heat rises all the way to the ceiling, where soot settles.
-fn is_heated(drop: Drop, floor: Floor, x: F64, y: F64) -> Bool {
-  drop.is_within(heat_reach, x, min(y, drop.y)) and tower.floor_at(drop.y) == floor
-}
+fn is_heated(drop: Drop, x: F64, y: F64) -> Bool { drop.is_within(heat_reach, x, min(y, drop.y)) }
 
 pub fn smolder(edit drops: [Drop]) {
   for index in 0..drops.size {
@@ -36,7 +37,9 @@ pub fn smolder(edit drops: [Drop]) {
 
 fn throw_sparks(edit drops: [Drop], x: F64, y: F64) {
   for edit drop in drops {
-    if can_burn(drop) and is_exposed(drop, spark_reach, x, y) { drop.become(:smoldering) }
+    if can_burn(drop) and drop.burn != :spent and is_exposed(drop, spark_reach, x, y) {
+      drop.become(:smoldering)
+    }
   }
 }
 

@@ -78,3 +78,14 @@ test "a lamp isn't put out by deep ink on the floor above" {
   for _ in 0..10 { world.advance() }
   expect world.props[0].is_working()
 }
+
+test "a new lamp burns the whole of a crust that has burned before, far beyond its own heat" {
+  var crust = puddle(1, 12.0, 38, 1, form: :smoldering)
+  for edit drop in crust { drop.become(:dried) }
+  var world = deserted(crust)
+  hold(edit world, :lamp, 30.0, 620.0, 1)
+  expect 0 < count(world, :smoldering) < 15
+
+  staging.run(edit world, 11)
+  expect count(world, :dried) == 0
+}
