@@ -44,6 +44,7 @@ pub fn gather_in_lobby(edit crew: [Person]) {
 
 pub fn advance(edit crew: [Person], edit drops: [Drop], windows: Windows, edit dice: Dice) {
   claim every number, earlier in old crew { crew[number].is_recovering_from(earlier) }
+  claim every index, was in old drops { drops[index].is_not_relit(was) }
 
   survey = Survey(drops)
   for number in 0..crew.size {

@@ -50,6 +50,7 @@ pub type Drop {
   claim has_space(@x, @y)
   // A stain stays put until it's scrubbed, and nobody can stand in the lift shaft to do that.
   claim if @form == :dried { not tower.is_over_shaft(@x, @y) }
+  claim if @form == :smoldering { @burn == :spent }
 
 fn has_space(x: F64, y: F64) -> Bool { tower.tile_at(x, y) is :air | :grille }
 
@@ -66,7 +67,7 @@ pub fn Drop.become(edit self, form: Form) {
 }
 
 pub fn Drop.warm(edit self) {
-  if @burn == :spent { @burn = :warmed }
+  if @burn == :spent and @form != :smoldering { @burn = :warmed }
 }
 
 // How long it has had this form.
@@ -98,6 +99,12 @@ pub spec fn Drop.is_a_step_from(self, other: Drop) -> Bool {
 // Only ink that someone is wearing can go further than a step in a tick.
 pub spec fn Drop.could_follow(self, earlier: Drop) -> Bool {
   @form is :on_shoes | :on_clothes or @is_a_step_from(earlier)
+}
+
+// Ink that's spent stays spent, and doesn't start to smolder.
+pub spec fn Drop.is_not_relit(self, earlier: Drop) -> Bool {
+  earlier.burn != :spent
+    or (@burn == :spent and (@form != :smoldering or earlier.form == :smoldering))
 }
 
 pub fn Drop.tile_below(self) -> tower.Tile { tower.tile_at(@x, @y + radius + 2.0) }

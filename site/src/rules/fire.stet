@@ -27,6 +27,16 @@ pub fn heat(edit drops: [Drop], floor: Floor, x: F64, y: F64, edit dice: Dice) {
 fn is_heated(drop: Drop, x: F64, y: F64) -> Bool { drop.is_within(heat_reach, x, min(y, drop.y)) }
 
 pub fn smolder(edit drops: [Drop]) {
+  // Fire never spreads through a floor. One that has no ember is left just as it was.
+  claim every index, was in old drops {
+    identical(drops[index], was)
+      or (any ember in old drops {
+        ember.form == :smoldering and tower.floor_at(ember.y) == tower.floor_at(was.y)
+      })
+  }
+
+  claim every index, was in old drops { drops[index].is_not_relit(was) }
+
   for index in 0..drops.size {
     if drops[index].form != :smoldering { continue }
     (x, y, age) = (drops[index].x, drops[index].y, drops[index].age)

@@ -28,6 +28,8 @@ const suction: F64 = 0.9 * gravity
 
 // Lets each drop push on its neighbors.
 pub fn jostle(edit drops: [Drop]) {
+  claim every index, was in old drops { drops[index].is_not_relit(was) }
+
   pairs = neighbors.pairs(drops)
   measure_crowding(edit drops, pairs)
   for pair in pairs { interact(edit drops, pair) }

@@ -26,6 +26,8 @@ pub fn add(edit props: List<Prop>, kind: Kind, x: F64, y: F64) {
 }
 
 pub fn advance(edit props: List<Prop>, edit drops: [Drop], edit dice: Dice) {
+  claim if (old props).all(prop => prop.kind != :lamp) { identical(drops, old drops) }
+
   for edit prop in props {
     prop.ticks_left -= 1
     prop.fall()

@@ -47,6 +47,8 @@ pub fn advance(edit splashes: List<Splash>, edit drops: [Drop]) {
       or (any splash in old splashes { splash.next_floor() == tower.floor_at(was.y) })
   }
 
+  claim every index, was in old drops { drops[index].is_not_relit(was) }
+
   for edit splash in splashes {
     splash.fall()
     splash.soak_into(edit drops)

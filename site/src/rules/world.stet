@@ -197,6 +197,11 @@ fn World.stir(edit self) {
   claim every index, earlier in old @darkness.drops { @darkness.drops[index].could_follow(earlier) }
   claim every number, earlier in old @people { @people[number].is_recovering_from(earlier) }
 
+  // With no lamp about, no drop can catch fire twice.
+  claim if (old @props).all(prop => prop.kind != :lamp) {
+    every index, earlier in old @darkness.drops { @darkness.drops[index].is_not_relit(earlier) }
+  }
+
   @darkness.stir((edit drops) => {
     supplies.advance(edit @splashes, edit drops)
     props.advance(edit @props, edit drops, edit @dice)
@@ -211,6 +216,7 @@ fn World.stir(edit self) {
 
 fn advance_drop(edit drop: Drop, windows: Windows, lift: Lift, people: [Person], edit dice: Dice) {
   claim drop.could_follow(old drop)
+  claim drop.is_not_relit(old drop)
 
   drop.age += 1
   match drop.form {
