@@ -266,3 +266,47 @@ test "on a phone the picture stays put as overtime ends" {
   expect places_on_phones(tab, ".result, .result h2, .result button", "finished") == places
   expect result(tab)[0] == "Finished in 1:06.0"
 }
+
+fn shortages(tab: BrowserTab) -> List<Text> { tab.texts(css(".result .shortage")) }
+fn goal(tab: BrowserTab) -> List<Text> { tab.texts(css(".news")) }
+
+const spotless_goal: List<Text> = ["Get the tower spotless."]
+
+test "with its Night all gone, Lights Out's card and overtime say that it may be hopeless" {
+  set_time_limit(10m)
+  tab = open_tower()
+  start_shift(tab, "Lights Out")
+  helpers.point(tab, -100.0, 100.0)
+  tab.pointer_down()
+  wait(3s)
+  tab.pointer_up()
+  usual_goal: List<Text> = ["Keep just the three marked rooms unlit for ten seconds running."]
+  expect left_of(tab, "night") == "None left" and goal(tab) == usual_goal
+
+  wait_in_small_window(tab, 58.2s)
+  line = "Out of Night. This may be hopeless."
+  expect shortages(tab) == [line] and goal(tab) == usual_goal
+  expect buttons(tab) == ["Overtime"] + usual_buttons
+
+  tab.click("Overtime")
+  expect goal(tab) == [line] and tab.is_visible("0 of 3 unlit, 24 of 24 lit")
+  expect left_of(tab, "night") == "None left"
+
+  tab.click("Start over")
+  tab.click("Restart the shift")
+  expect goal(tab) == usual_goal
+}
+
+test "Last Tuesday isn't called hopeless until its last lamp is dropped in overtime" {
+  set_time_limit(10m)
+  tab = open_tower()
+  start_shift(tab, "Last Tuesday")
+  for _ in 0..29 { click_at(tab, -100.0, 100.0) }
+  wait_in_small_window(tab, 121.2s)
+  expect result(tab)[0] == "Out of time" and shortages(tab).is_empty()
+
+  tab.click("Overtime")
+  expect goal(tab) == spotless_goal
+  click_at(tab, -100.0, 100.0)
+  expect goal(tab) == ["Out of lamps. This may be hopeless."]
+}
