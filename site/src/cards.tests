@@ -7,6 +7,7 @@ import ./helpers {
 with test_tabs
 
 fn result(tab: BrowserTab) -> List<Text> { tab.texts(css(".result h2, .result .details")) }
+fn shortages(tab: BrowserTab) -> List<Text> { tab.texts(css(".result .shortage")) }
 
 test "opening every window and waiting loses a shift, and the card says what was left" {
   set_time_limit(15m)
@@ -30,6 +31,7 @@ test "opening every window and waiting loses a shift, and the card says what was
   }
 
   expect result(tab) == ["Out of time", undone] and clock(tab) == "0:00"
+  expect shortages(tab).is_empty()
   expect tab.texts(css(".best")) == ["No best time"] and tab.stored_keys(:local).is_empty()
 }
 
@@ -267,7 +269,6 @@ test "on a phone the picture stays put as overtime ends" {
   expect result(tab)[0] == "Finished in 1:06.0"
 }
 
-fn shortages(tab: BrowserTab) -> List<Text> { tab.texts(css(".result .shortage")) }
 fn goal(tab: BrowserTab) -> List<Text> { tab.texts(css(".news")) }
 
 const spotless_goal: List<Text> = ["Get the tower spotless."]
@@ -309,4 +310,51 @@ test "Last Tuesday isn't called hopeless until its last lamp is dropped in overt
   expect goal(tab) == spotless_goal
   click_at(tab, -100.0, 100.0)
   expect goal(tab) == ["Out of lamps. This may be hopeless."]
+}
+
+// A touch screen has taller buttons, which leave a card the least room.
+fn lose_with_nothing_left(job: Shift, lines: List<Text>) {
+  tab = open_tower(has_touch_screen: true)
+  start_shift(tab, job.title)
+  usual_goal = goal(tab)
+  places = places_on_phones(tab, ".job, .news", "in-hand-{job.name}")
+
+  // These presses miss the tower, and between them pour for over half of the shift.
+  tab.point_at(css("canvas"), 2.0, 2.0)
+  for _ in 0..30 {
+    tab.pointer_down()
+    wait(if job == :last_tuesday { 0s } else { Duration.from_ms(job.seconds * 20) })
+    tab.pointer_up()
+  }
+
+  expect left_of(tab, shift.first_tool(job).name) == "None left" and goal(tab) == usual_goal
+  while result(tab).is_empty() { wait(1s) }
+  wait(1s)
+  expect shortages(tab) == lines and goal(tab) == usual_goal
+  expect places_on_phones(tab, ".result, .result p, .result button", "spent-{job.name}") == places
+
+  tab.resize(320, 568)
+  tab.tap("Overtime")
+  expect goal(tab) == (if lines.is_empty() { usual_goal } else { lines })
+  expect places_on_phones(tab, ".job, .news", "hopeless-{job.name}") == places
+}
+
+test "Bubble Bath says when it's out of soap, and that moves nothing on a phone" {
+  set_time_limit(15m)
+  lose_with_nothing_left(:bubble_bath, ["Out of soap. This may be hopeless."])
+}
+
+test "Last Tuesday says when it's out of lamps, and that moves nothing on a phone" {
+  set_time_limit(15m)
+  lose_with_nothing_left(:last_tuesday, ["Out of lamps. This may be hopeless."])
+}
+
+test "Lights Out says when it's out of Night, and that moves nothing on a phone" {
+  set_time_limit(15m)
+  lose_with_nothing_left(:lights_out, ["Out of Night. This may be hopeless."])
+}
+
+test "Rush Job says nothing when it's out of water, and that moves nothing on a phone" {
+  set_time_limit(15m)
+  lose_with_nothing_left(:rush_job, [])
 }

@@ -2,8 +2,9 @@
 import test_tabs { BrowserTab, TestColor, css, open_blank_tab, wait }
 
 // In a window of this size a unit is one pixel, and the tower's corner is at (344, 142).
-pub fn open_tower() -> BrowserTab {
+pub fn open_tower(has_touch_screen: Bool = false) -> BrowserTab {
   tab = open_blank_tab()
+  if has_touch_screen { tab.add_touch_screen() }
   tab.resize(1200, 892)
   tab.set_frame_rate(15)
   tab.visit("/")
