@@ -1,3 +1,4 @@
+import ./drop
 import ./staging { puddle, staffed }
 
 test "a cleaner with nothing left to do takes the stairs to the ink" {
@@ -19,4 +20,13 @@ test "everyone cheers once the tower is spotless" {
   var world = staffed([], each(person.Role.all), 4, 250.0)
   staging.run(edit world, 5)
   expect world.people[0].activity == :cheering
+}
+
+test "a cleaner passes nearer ink to reach the highest that has burned" {
+  (form, post) = each((drop.Form.smoldering, 8), (drop.Form.dried, 0))
+  var stains = puddle(8, 240.0, 2, 1, form: form) + puddle(5, 240.0, 2, 1, form: form)
+  for edit stain in stains { stain.become(:dried) }
+  survey = Survey(stains + puddle(0, 240.0, 2, 1))
+  var dice = Dice(1)
+  expect next_post([Person(:cleaner, 0, 250.0)], 0, survey, edit dice) == post
 }

@@ -3,16 +3,23 @@
 import ./drop { Drop }
 import ./tower { Floor }
 
-pub type Survey { by_floor: List<List<Int>>, carried: List<Int> }
+// `top_of_soot` is the highest floor on which a mop could get at ink that has burned.
+pub type Survey { by_floor: List<List<Int>>, carried: List<Int>, pub readonly top_of_soot: Floor? }
 
 pub fn Survey.new(drops: [Drop]) -> Survey {
   var by_floor = List.filled(tower.floor_count, List<Int>()), carried = List<Int>()
+  var top_of_soot: Floor? = none
   for index, drop in drops {
-    if can_be_mopped(drop) { by_floor[tower.floor_at(drop.y)].push(index) }
+    if can_be_mopped(drop) {
+      floor = tower.floor_at(drop.y)
+      by_floor[floor].push(index)
+      if drop.burn != :unburned { top_of_soot = max(floor, top_of_soot else floor) }
+    }
+
     if drop.form is :on_shoes | :on_clothes { carried.push(index) }
   }
 
-  Survey { by_floor, carried }
+  Survey { by_floor, carried, top_of_soot }
 }
 
 fn can_be_mopped(drop: Drop) -> Bool {
