@@ -59,7 +59,7 @@ h1 em { display: block; font-size: 2.7rem; font-weight: 700; letter-spacing: -0.
 .clock { margin: 0.3rem 0 0; font-size: 2.7rem; font-weight: 700; line-height: 1 }
 .clock.nearly-up { color: var(--vermilion) }
 .job { margin: 0.4rem 0 0.6rem }
-.job .news { min-height: 0; margin: 0 }
+.job .news, .job .room-for-news { min-height: 0; margin: 0 }
 .progress { margin: 0; line-height: 1.3; white-space: nowrap }
 .clock, .progress, .tools .left { font-variant-numeric: lining-nums tabular-nums }
 
@@ -125,6 +125,7 @@ h1 em { display: block; font-size: 2.7rem; font-weight: 700; letter-spacing: -0.
 .tray:has(+ .result) { visibility: hidden }
 .result h2, .result p { margin: 0; line-height: 1.3 }
 .result h2 { font-size: 1.6rem; font-style: italic; font-weight: 700 }
+.shortage { display: inline-block; color: var(--vermilion); font-style: italic }
 .result footer { display: grid; gap: 0.4rem }
 .result button { background: var(--white); border: 1.5px solid var(--ink) }
 .result button:hover { background: var(--paper) }
@@ -197,7 +198,7 @@ dialog.docket { width: min(28rem, 100vw - 1.5rem); max-width: none; max-height: 
   .on-shift h1 em, .clock { margin: 0; font-size: 1.3rem }
   .clock { justify-self: start; padding: 0.1rem 0.4rem; color: var(--white); background: var(--ink); border-radius: var(--radius) }
   .clock.nearly-up { color: var(--white); background: var(--vermilion) }
-  .job { margin: 0.1rem 0; min-width: 0; white-space: normal }
+  .job { display: grid; align-content: start; margin: 0.1rem 0; min-width: 0; white-space: normal }
   .progress { font-size: 0.88rem }
 }
 

@@ -107,6 +107,7 @@ pub view EndCard() {
     <BestTime job={attempt.shift}/>
     <p class="details" id="details">
       if attempt.stage == :lost { {left_undone(attempt)} } else { {left_over(attempt.shift)} }
+      if sandbox.shortage is some(lack) { " " <span class="shortage">{lack.line}</span> }
     </p>
     <footer>
       if attempt.stage == :lost { <button on.click={work_overtime()}>"Overtime"</button> }

@@ -3,6 +3,7 @@ import ./figures
 import ./rules/drop { ticks_per_second }
 import ./rules/game { Attempt }
 import ./rules/news { News }
+import ./rules/shift { Shift }
 import ./rules/tower { room_count }
 import ./sandbox
 
@@ -41,16 +42,30 @@ pub view Report() {
   </header>
 }
 
+table goal(job: Shift) -> Str {
+  :lights_out => "Keep just the three marked rooms unlit for ten seconds running."
+  _           => "Get the tower spotless."
+}
+
 // A shift gets none of the news, whose advice may be to use what the shift doesn't allow.
 view Job(attempt: Attempt) {
   <div class="job">
+    <p class="news">
+      if attempt.stage == :in_overtime and sandbox.shortage is some(lack) {
+        {lack.line}
+      } else {
+        {goal(attempt.shift)}
+      }
+    </p>
+    <p class="room-for-news" data-line={goal(attempt.shift)}></p>
+    if shift.possible_shortage(attempt.shift) is some(lack) {
+      <p class="room-for-news" data-line={lack.line}></p>
+    }
     if attempt.shift == :lights_out {
       rooms = attempt.shift.rooms_in_order(sandbox.brightness)
-      <p class="news">"Keep just the three marked rooms unlit for ten seconds running."</p>
       <p class="progress">"{rooms.marked_unlit} of 3 unlit, {rooms.others_lit} of 24 lit"</p>
       <p class="progress">"Held for {figures.time_held(attempt.ticks_held)}"</p>
     } else {
-      <p class="news">"Get the tower spotless."</p>
       <p class="progress">"{sandbox.tally.in_tower().with_noun("drop", "drops")} to go"</p>
     }
   </div>

@@ -17,6 +17,7 @@ pub live is_paused = @game.is_paused
 pub live cupboard = @game.world.cupboard
 pub live attempt = @game.attempt
 pub live shift = @game.shift()
+pub live shortage = @game.shortage()
 
 // With no shift, it's free play.
 fn new_game(job: Shift?) -> Game {

@@ -1,7 +1,7 @@
 // Free play, or one try at a shift. The page can only reach the tower through a Game, which keeps
 // the clock and gives the result.
 import ./hand { Tool }
-import ./shift { Shift }
+import ./shift { Shift, Shortage }
 import ./world { World }
 
 // A shift that's lost can go into overtime, and meeting its goal then finishes it without a win.
@@ -87,6 +87,27 @@ pub fn Game.shift(self) -> Shift? { @attempt?.shift }
 // Whether there's anything to lose by leaving.
 pub fn Game.is_under_way(self) -> Bool {
   if @attempt is some(attempt) { attempt.is_in_play() } else { @is_touched }
+}
+
+// Why overtime may be hopeless. It goes by the tray alone, and not by what's in the tower.
+pub fn Game.shortage(self) -> Shortage? {
+  claim (result is not none)
+    == (@attempt is some(attempt)
+      and attempt.stage is :lost | :in_overtime
+      and attempt.shift != :rush_job
+      and @world.cupboard.left_of(shift.first_tool(attempt.shift)) == :only(0))
+
+  // Nobody is put off while they could still win, or told that they're out of what they never had.
+  claim if result is some(lack) and @attempt is some(attempt) {
+    attempt.ticks_left() <= 0
+      and shift.issued(attempt.shift, lack.tool) != :only(0)
+      and not @world.cupboard.has(lack.tool)
+  }
+
+  attempt = try @attempt
+  lack = try shift.possible_shortage(attempt.shift)
+  if attempt.stage is not :lost | :in_overtime or @world.cupboard.has(lack.tool) { return none }
+  lack
 }
 
 // Free play has no clock to be off.

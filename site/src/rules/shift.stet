@@ -41,6 +41,20 @@ pub table first_tool(shift: Shift) -> Tool {
   :lights_out   => :night
 }
 
+pub table Shortage | tool: Tool | line: Str {
+  soap             | :soap      | "Out of soap. This may be hopeless."
+  lamps            | :lamp      | "Out of lamps. This may be hopeless."
+  night            | :night     | "Out of Night. This may be hopeless."
+}
+
+// Rush Job has none, since the crew can finish it by themselves.
+pub table possible_shortage(shift: Shift) -> Shortage? {
+  :bubble_bath  => :soap
+  :last_tuesday => :lamps
+  :rush_job     => none
+  :lights_out   => :night
+}
+
 // Each is along the floor from a cleaner, which leaves just time to wax its ink down.
 pub fn Shift.is_marked(self, room: Int) -> Bool { self == :lights_out and room is 3 | 11 | 16 }
 
