@@ -1,5 +1,6 @@
 import test_tabs { BoundingBox, BrowserTab, css, wait }
-import ./helpers { clock, open_tower, start_shift }
+import ./helpers { clock, open_tower, put_lights_out, start_shift, wait_in_small_window }
+import ./rules/game { Stage }
 
 with test_tabs
 
@@ -7,17 +8,28 @@ fn verdict(tab: BrowserTab) -> List<Text> { tab.texts(css(".result h2")) }
 
 // The card comes up in the last frame of this wait.
 fn run_to_deadline(tab: BrowserTab, time_left: Duration) {
-  helpers.wait_in_small_window(tab, time_left - 200ms)
+  wait_in_small_window(tab, time_left - 200ms)
   while verdict(tab).is_empty() { wait(10ms) }
 }
 
 fn middle(box: BoundingBox) -> (F64, F64) { (box.x + box.width / 2.0, box.y + box.height / 2.0) }
 
-// Clicks whatever is at this point of the window.
-fn click_spot(tab: BrowserTab, spot: (F64, F64)) {
+type Pointer = mouse | finger
+
+// These press whatever is at a point of the window.
+fn Pointer.go_down(self, tab: BrowserTab, spot: (F64, F64)) {
+  if self == :finger { return tab.finger_down(css("main"), spot.0, spot.1) }
   tab.point_at(css("main"), spot.0, spot.1)
   tab.pointer_down()
-  tab.pointer_up()
+}
+
+fn Pointer.come_up(self, tab: BrowserTab) {
+  if self == :finger { tab.finger_up() } else { tab.pointer_up() }
+}
+
+fn Pointer.click(self, tab: BrowserTab, spot: (F64, F64)) {
+  @go_down(tab, spot)
+  @come_up(tab)
 }
 
 test "a late click for Night leaves the last card up, and a later click or a key works" {
@@ -27,7 +39,7 @@ test "a late click for Night leaves the last card up, and a later click or a key
   night = middle(tab.bounding_box("Night"))
   run_to_deadline(tab, 60s)
   wait(200ms)
-  click_spot(tab, night)
+  Pointer.mouse.click(tab, night)
   expect verdict(tab) == ["Out of time"]
   wait(1s)
   tab.click("Overtime")
@@ -43,4 +55,48 @@ test "a late click for Night leaves the last card up, and a later click or a key
   run_to_deadline(tab, 60s)
   for key in ["tab", "enter"] { tab.press(key) }
   expect verdict(tab).is_empty() and clock(tab) == "+0:00"
+}
+
+// Plays Lights Out until a last card of this kind is half a second away.
+fn come_close_to(tab: BrowserTab, ending: Stage) {
+  start_shift(tab, "Lights Out")
+  if ending != :won { wait_in_small_window(tab, 59.5s) }
+  if ending == :lost { return }
+  if ending == :finished {
+    wait(2s)
+    tab.click("Overtime")
+  }
+
+  put_lights_out(tab)
+  wait_in_small_window(tab, 9.5s)
+}
+
+test "no press that begins before a last card is a second old does anything to its buttons" {
+  set_time_limit(10m)
+  (ending, pointer) = (each(Stage.won, :lost, :finished), each(Pointer.all))
+  tab = open_tower()
+  come_close_to(tab, ending)
+  pointer.go_down(tab, middle(tab.bounding_box("Night")))
+  while verdict(tab).is_empty() { wait(10ms) }
+  card = tab.screen()
+  pointer.come_up(tab)
+  expect tab.screen() == card
+
+  // A button that took the focus would be set off by a last press of Space.
+  spots = tab.bounding_boxes(css(".result button")).map(middle)
+  for delay in [0s, 500ms, 450ms] {
+    wait(delay)
+    for spot in spots {
+      pointer.click(tab, spot)
+      expect tab.screen() == card and tab.is_focused(css(".result"))
+    }
+  }
+
+  pointer.go_down(tab, spots[0])
+  wait(100ms)
+  pointer.come_up(tab)
+  expect tab.screen() == card
+
+  pointer.click(tab, spots[0])
+  expect verdict(tab).is_empty()
 }
