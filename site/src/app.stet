@@ -12,6 +12,7 @@ import ./rules/world { World }
 import ./sandbox
 import ./shift_list { ShiftList }
 import ./stage { Stage }
+import ./stray_presses
 import ./tray { Tray }
 
 // No handler can go round the claims of a tick and of a press to let ink out, bring it in or move
@@ -37,7 +38,7 @@ claim before sandbox.switch_to(_) {
 claim never uses Storage.set except [records.add]
 
 view Page() {
-  <main class="light" on.keydown={controls.press_key(event)}>
+  <main class="light" on.mount={stray_presses.listen()} on.keydown={controls.press_key(event)}>
     <Report/>
     <Stage/>
     <Tray/>

@@ -6,6 +6,7 @@ import ./rules/hand { Tool }
 import ./rules/shift { Shift }
 import ./sandbox
 import ./shift_list { BestTime }
+import ./stray_presses
 import ./tray
 
 table briefing(job: Shift) -> Str {
@@ -96,6 +97,7 @@ pub view EndCard() {
     autofocus
     aria-labelledby="verdict"
     aria-describedby="details"
+    on.mount={stray_presses.guard_last_card()}
   >
     <h2 id="verdict">
       match attempt.stage {

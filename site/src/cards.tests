@@ -1,6 +1,6 @@
 import test_tabs { BoundingBox, BrowserTab, css, wait }
 import ./helpers {
-  click_at, clock, drops, left_of, open_card, open_tower, put_lights_out, start_shift,
+  click_at, click_on_card, clock, drops, left_of, open_card, open_tower, put_lights_out, start_shift,
   wait_in_small_window,
 }
 
@@ -123,7 +123,7 @@ test "overtime finishes Lights Out's count of seconds, and that's no best time" 
     put_lights_out(tab)
     wait_in_small_window(tab, 10s)
     expect result(tab)[0] == "Won in 0:10.0" and buttons(tab) == usual_buttons
-    tab.click("Try again")
+    click_on_card(tab, "Try again")
     tab.click("Start the shift")
   }
 
@@ -135,7 +135,7 @@ test "overtime finishes Lights Out's count of seconds, and that's no best time" 
 
   // Overtime ends a pause that was begun under the card.
   tab.press("p")
-  tab.click("Overtime")
+  click_on_card(tab, "Overtime")
   wait_in_small_window(tab, 5.8s)
   expect result(tab).is_empty() and tab.is_visible("Held for 9.8 s")
   wait(200ms)
@@ -176,7 +176,7 @@ test "overtime that's over in its first frame still leaves the focus on the card
   wait_in_small_window(tab, 50.07s)
   put_lights_out(tab)
   wait_in_small_window(tab, 10s)
-  tab.click("Overtime")
+  click_on_card(tab, "Overtime")
   wait(200ms)
   expect result(tab)[0] == "Finished in 1:00.1" and tab.is_focused(css(".result"))
 }
@@ -246,6 +246,7 @@ test "on a phone Overtime can be pressed, and the picture stays put for ten minu
   expect buttons(tab) == ["Overtime"] + usual_buttons
 
   tab.resize(320, 568)
+  wait(1s)
   tab.tap("Overtime")
   expect places_on_phones(tab, ".tools button", "overtime") == places
   wait(10m)
@@ -262,7 +263,7 @@ test "on a phone the picture stays put as overtime ends" {
   places = places_on_phones(tab, ".tools button", "holding")
   wait(4s)
   expect places_on_phones(tab, ".result, .result button", "cut-short") == places
-  tab.click("Overtime")
+  click_on_card(tab, "Overtime")
   expect places_on_phones(tab, ".tools button", "holding-on") == places
   wait(6s)
   expect places_on_phones(tab, ".result, .result h2, .result button", "finished") == places
@@ -284,12 +285,12 @@ test "with its Night all gone, Lights Out's card and overtime say that it may be
   usual_goal: List<Text> = ["Keep just the three marked rooms unlit for ten seconds running."]
   expect left_of(tab, "night") == "None left" and goal(tab) == usual_goal
 
-  wait_in_small_window(tab, 58.2s)
+  wait_in_small_window(tab, 57.2s)
   line = "Out of Night. This may be hopeless."
   expect shortages(tab) == [line] and goal(tab) == usual_goal
   expect buttons(tab) == ["Overtime"] + usual_buttons
 
-  tab.click("Overtime")
+  click_on_card(tab, "Overtime")
   expect goal(tab) == [line] and tab.is_visible("0 of 3 unlit, 24 of 24 lit")
   expect left_of(tab, "night") == "None left"
 
@@ -303,10 +304,10 @@ test "Last Tuesday isn't called hopeless until its last lamp is dropped in overt
   tab = open_tower()
   start_shift(tab, "Last Tuesday")
   for _ in 0..29 { click_at(tab, -100.0, 100.0) }
-  wait_in_small_window(tab, 121.2s)
+  wait_in_small_window(tab, 120s)
   expect result(tab)[0] == "Out of time" and shortages(tab).is_empty()
 
-  tab.click("Overtime")
+  click_on_card(tab, "Overtime")
   expect goal(tab) == spotless_goal
   click_at(tab, -100.0, 100.0)
   expect goal(tab) == ["Out of lamps. This may be hopeless."]

@@ -147,7 +147,7 @@ test "overtime stops whenever the shift would, and leaving it asks first" {
   start_shift(tab, "Rush Job")
   tab.press("w")
   helpers.wait_in_small_window(tab, 150s)
-  tab.click("Overtime")
+  helpers.click_on_card(tab, "Overtime")
   wait(2s)
   before = figures(tab)
   expect clock(tab) == "+0:02"

@@ -65,6 +65,12 @@ pub fn start_shift(tab: BrowserTab, title: Str) {
   tab.click("Start the shift")
 }
 
+// A last card takes no clicks in its first second.
+pub fn click_on_card(tab: BrowserTab, label: Str) {
+  wait(1s)
+  tab.click(label)
+}
+
 pub fn clock(tab: BrowserTab) -> Text { tab.texts(css(".clock"))[0] }
 
 // What the tray says is left of a supply, which goes by its name in the code.
