@@ -1,5 +1,8 @@
 import test_tabs { BoundingBox, BrowserTab, css, wait }
-import ./helpers { clock, open_tower, put_lights_out, start_shift, wait_in_small_window }
+import ./helpers {
+  click_at, clock, left_of, open_card, open_tower, put_lights_out, start_shift,
+  wait_in_small_window,
+}
 import ./rules/game { Stage }
 
 with test_tabs
@@ -99,4 +102,33 @@ test "no press that begins before a last card is a second old does anything to i
 
   pointer.click(tab, spots[0])
   expect verdict(tab).is_empty()
+}
+
+test "a double click on Start the shift drops no lamp, but a later click there does" {
+  set_time_limit(120s)
+  tab = open_tower()
+  open_card(tab, "Last Tuesday")
+  spot = middle(tab.bounding_box("Start the shift"))
+  tab.click("Start the shift")
+  wait(150ms)
+  Pointer.mouse.click(tab, spot)
+  wait(550ms)
+  expect tab.count(css("dialog")) == 0 and left_of(tab, "lamp") == "30"
+  Pointer.mouse.click(tab, spot)
+  expect left_of(tab, "lamp") == "29"
+  wait(500ms)
+  expect clock(tab) == "1:59"
+}
+
+test "a double click on Start the shift pours no soap, and the skylights open at once" {
+  set_time_limit(120s)
+  tab = open_tower()
+  open_card(tab, "Bubble Bath")
+  spot = middle(tab.bounding_box("Start the shift"))
+  tab.click("Start the shift")
+  wait(150ms)
+  Pointer.mouse.click(tab, spot)
+  wait(150ms)
+  for skylight in [80.0, 432.0] { click_at(tab, skylight, 4.0) }
+  expect left_of(tab, "soap") == "90.0 s" and tab.is_visible("Shut all windows")
 }
