@@ -132,3 +132,77 @@ test "a double click on Start the shift pours no soap, and the skylights open at
   for skylight in [80.0, 432.0] { click_at(tab, skylight, 4.0) }
   expect left_of(tab, "soap") == "90.0 s" and tab.is_visible("Shut all windows")
 }
+
+// All that a press could change at once, whether it lands on the tower, the tray or the controls.
+fn choices(tab: BrowserTab) -> (List<Text>, Int, Bool) {
+  (
+    tab.texts(css(".tray, .windows")),
+    tab.count(css(`dialog, [aria-label="Resume"]`)),
+    tab.is_focused(css("canvas")),
+  )
+}
+
+// On a phone that's on its side, the button is over the tray and the controls.
+test "for half a second, no press where Start the shift was does anything, whatever is there" {
+  set_time_limit(10m)
+  (title, width, height) = each(
+    ("Lights Out", 1200, 892),
+    ("Rush Job", 390, 844),
+    ("Bubble Bath", 844, 390),
+    ("Last Tuesday", 320, 568),
+  )
+
+  pointer = each(Pointer.all)
+  tab = open_tower()
+  tab.resize(width, height)
+  open_card(tab, title)
+  BoundingBox { x, y, width: across, height: down } = tab.bounding_box("Start the shift")
+  if pointer == :finger { tab.tap("Start the shift") } else { tab.click("Start the shift") }
+  before = choices(tab)
+  expect before.1 == 0 and before.2
+
+  spots = [x + 0.5, x + across - 0.5].flat_map(at => [(at, y + 0.5), (at, y + down - 0.5)])
+  for delay in [0s, 450ms] {
+    wait(delay)
+    for spot in spots {
+      pointer.click(tab, spot)
+      expect choices(tab) == before
+    }
+  }
+
+  // Nor does one that's held until after that.
+  pointer.go_down(tab, spots[0])
+  wait(100ms)
+  pointer.come_up(tab)
+  expect choices(tab) == before
+
+  for spot in spots { pointer.click(tab, spot) }
+  expect choices(tab) != before
+}
+
+test "presses just beside Start the shift, and keys, work at once" {
+  set_time_limit(120s)
+  tab = open_tower()
+  open_card(tab, "Last Tuesday")
+  box = tab.bounding_box("Start the shift")
+  (x, y) = middle(box)
+  tab.click("Start the shift")
+  Pointer.mouse.click(tab, (x, y))
+  tab.press("space")
+  for side in [-1.0, 1.0] {
+    Pointer.mouse.click(tab, (x + side * (box.width / 2.0 + 3.0), y))
+    Pointer.mouse.click(tab, (x, y + side * (box.height / 2.0 + 3.0)))
+  }
+
+  expect left_of(tab, "lamp") == "25"
+}
+
+test "a shift that's started by a key takes a press where the button was at once" {
+  set_time_limit(120s)
+  tab = open_tower()
+  open_card(tab, "Last Tuesday")
+  spot = middle(tab.bounding_box("Start the shift"))
+  tab.press(each("enter", "space", "escape"))
+  Pointer.mouse.click(tab, spot)
+  expect left_of(tab, "lamp") == "29"
+}
