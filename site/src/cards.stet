@@ -48,7 +48,16 @@ pub view StartCard() {
     </div>
     <footer>
       <button class="ghost" on.click={shift_list.open()}>"Other shifts"</button>
-      <button class="primary" autofocus on.click={clock_in()}>"Start the shift"</button>
+      <button
+        class="primary"
+        autofocus
+        on.click={
+          stray_presses.guard_against_second(event)
+          clock_in()
+        }
+      >
+        "Start the shift"
+      </button>
     </footer>
   </dialog.AlertDialog>
 }
