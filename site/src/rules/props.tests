@@ -32,6 +32,16 @@ test "a long press drops one lamp, and many presses don't pile them up for ever"
   expect world.props.size == 16
 }
 
+test "a 17th lamp or peel removes the oldest of either" {
+  var world = deserted([])
+  places = List.filled_by(17, number => 220.0 + F64(number))
+  for number, x in places {
+    world.press(if number % 2 == 0 { :lamp } else { :peel }, x, 700.0)
+  }
+
+  expect world.props.map(prop => prop.x) == places[1..]
+}
+
 test "a lamp dries a shallow puddle, and then burns it" {
   var world = deserted(puddle(1, 240.0, 4, 1))
   hold(edit world, :lamp, 250.0, 620.0, 7)
