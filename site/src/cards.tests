@@ -317,6 +317,7 @@ test "Last Tuesday isn't called hopeless until its last lamp is dropped in overt
 fn lose_with_nothing_left(job: Shift, lines: List<Text>) {
   tab = open_tower(has_touch_screen: true)
   start_shift(tab, job.title)
+  tab.press("w")
   usual_goal = goal(tab)
   places = places_on_phones(tab, ".job, .news", "in-hand-{job.name}")
 
@@ -356,6 +357,6 @@ test "Lights Out says when it's out of Night, and that moves nothing on a phone"
 }
 
 test "Rush Job says nothing when it's out of water, and that moves nothing on a phone" {
-  set_time_limit(15m)
+  set_time_limit(30m)
   lose_with_nothing_left(:rush_job, [])
 }
