@@ -1,7 +1,7 @@
 import test_tabs { BoundingBox, BrowserTab, css, wait }
 import ./helpers {
-  click_at, click_on_card, clock, drops, left_of, open_card, open_tower, put_lights_out, start_shift,
-  wait_in_small_window,
+  click_at, click_on_card, clock, drops, left_of, open_card, open_tower, put_lights_out,
+  start_shift, wait_in_small_window,
 }
 
 with test_tabs

@@ -48,6 +48,14 @@ pub fn advance(edit crew: [Person], edit drops: [Drop], windows: Windows, edit d
 
   survey = Survey(drops)
   for number in 0..crew.size {
+    invariant every other, earlier in old crew {
+      if other < number {
+        crew[other].is_recovering_from(earlier)
+      } else {
+        identical(crew[other], earlier)
+      }
+    }
+
     if is_between_jobs(crew[number]) {
       crew[number].post = rota.next_post(crew, number, survey, edit dice)
     }
