@@ -1,4 +1,4 @@
-import ./staging { ink_on, puddle, staffed }
+import ./staging { ink_on, puddle, staffed, try_placing }
 
 test "a cleaner pushes a puddle down the stairs, onto the floor below" {
   var world = staffed(puddle(3, 100.0, 8, 1), :cleaner, 3, 60.0)
@@ -43,8 +43,7 @@ test "one cleaner can throw out a last stain from anywhere along any floor" {
     for column in 0..tower.columns {
       // That's on the boards, high on the wall, and inside the slab above.
       for height in [3.0, 60.0, 76.0] {
-        var stain = Drop.at(F64(column) * 8.0, tower.floor_y(floor) - height) else continue
-        stain.become(:dried)
+        stain = try_placing(:dried, F64(column) * 8.0, tower.floor_y(floor) - height) else continue
         tried += 1
         if not is_thrown_out(stain, tried) { stranded.push((stain.x, stain.y)) }
       }
@@ -76,8 +75,8 @@ test "no corner or ledge of a floor keeps its ink, with one of its windows open 
     for window in Set.of([0, floor * 2, floor * 2 + 1]) {
       for column in 0..tower.columns {
         for offset in [0.0, 4.0, 7.99] {
-          var stain = Drop.at(F64(column) * 8.0 + offset, tower.floor_y(floor) - 3.0) else continue
-          stain.become(:dried)
+          x = F64(column) * 8.0 + offset
+          stain = try_placing(:dried, x, tower.floor_y(floor) - 3.0) else continue
           tried += 1
           if not is_cleared(stain, window, tried) { stranded.push((floor, window, stain.x)) }
         }
@@ -120,8 +119,7 @@ test "one cleaner can throw out a last drop of any form" (seed: Int) {
   var dice = Dice(seed)
   for form in drop.Form.all {
     (x, y) = (dice.between(0.0, tower.width), dice.between(0.0, tower.height))
-    var last = Drop.at(x, y, quirk: dice.roll()) else continue
-    last.become(form)
+    last = try_placing(form, x, y, quirk: dice.roll()) else continue
     expect is_thrown_out(last, seed)
   }
 }

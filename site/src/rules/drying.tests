@@ -1,4 +1,4 @@
-import ./staging { count, deserted, puddle, staffed }
+import ./staging { count, deserted, placed, puddle, staffed }
 
 test "a shallow puddle dries where it lies" {
   var world = deserted(puddle(2, 240.0, 8, 1))
@@ -14,9 +14,7 @@ test "ink that's buried or watery doesn't dry" {
 }
 
 test "a cleaner scrubs a stain wet again, on the floor or high on the wall" {
-  var stain = Drop.at(280.0, each(717.0, 655.0)) else panic("there's space in the lobby")
-  stain.become(:dried)
-  var world = staffed([stain], :cleaner, 0, 250.0)
+  var world = staffed([placed(:dried, 280.0, each(717.0, 655.0))], :cleaner, 0, 250.0)
   staging.run(edit world, 3)
   expect count(world, :wet) == 1
 }

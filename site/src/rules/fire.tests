@@ -1,4 +1,4 @@
-import ./staging { count, deserted }
+import ./staging { count, deserted, placed, try_placing }
 import ./world { World }
 
 fn drag_wax(edit world: World, from: F64, to: F64, y: F64) {
@@ -42,12 +42,6 @@ test "after a big fire, the crew finish in 15 minutes by either lobby window" {
   expect staging.finishes_within(edit world, 15 * 60) and world.darkness.sky.darkness() == 4663
 }
 
-fn placed(form: drop.Form, x: F64, y: F64) -> Drop {
-  var made = Drop.at(x, y) else panic("that's in a wall")
-  made.become(form)
-  made
-}
-
 test "an ember lights the stains around it, but none on the ceiling below" {
   (boards, ceiling) = (tower.floor_y(1) - 3.0, tower.interior(0).top + 3.0)
   (y, unburned) = each((ceiling, 9), (boards, 0))
@@ -63,8 +57,8 @@ fn with_random_fires(seed: Int) -> World {
   top_floors = tower.Area { ..tower.interior(tower.top_floor), bottom: tower.floor_y(6) }
   for _ in 0..400 {
     (x, y) = point_in(top_floors, edit dice)
-    var stain = Drop.at(x, y, quirk: dice.roll()) else continue
-    stain.become(if dice.chance(0.8) { :dried } else { :glued })
+    var stain = try_placing(:dried, x, y, quirk: dice.roll()) else continue
+    if not dice.chance(0.8) { stain.become(:glued) }
     stains.push(stain)
   }
 

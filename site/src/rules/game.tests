@@ -1,13 +1,7 @@
 import ./best_times { BestTimes }
 import ./darkness { Darkness }
-import ./drop
+import ./staging { placed, started }
 import ./tower
-
-fn started(shift: Shift) -> Game {
-  var game = Game.at_card_of(shift)
-  game.dismiss_card()
-  game
-}
 
 fn run(edit game: Game, ticks: Int) {
   for _ in 0..ticks { game.advance() }
@@ -93,7 +87,7 @@ test "a last drop that leaves on the last tick wins, and one that's a tick later
   (ticks_left, stage) = each((1, Stage.won), (0, Stage.lost))
   var game = started(:rush_job)
   game.world.people.clear()
-  game.world.darkness = Darkness([drop.Drop.at(12.0, 688.0) else panic("that's in a wall")])
+  game.world.darkness = Darkness([placed(:wet, 12.0, 688.0)])
   game.attempt = Attempt { ..attempt_of(game), ticks: 150 * 60 - 1 }
   run(edit game, 1 - ticks_left)
   game.set_all_windows(true)
@@ -194,7 +188,7 @@ test "overtime has no limit, and a stray drop still sends the seconds held back 
 test "a last drop that leaves a tick too late finishes the shift in overtime" {
   var game = started(:rush_job)
   game.world.people.clear()
-  game.world.darkness = Darkness([drop.Drop.at(12.0, 688.0) else panic("that's in a wall")])
+  game.world.darkness = Darkness([placed(:wet, 12.0, 688.0)])
   game.attempt = Attempt { ..attempt_of(game), ticks: 150 * 60 - 1 }
   run(edit game, 1)
   game.start_overtime()

@@ -5,6 +5,7 @@ import ./drop { Drop }
 import ./game { Game, Stage }
 import ./hand { Tool }
 import ./shift { Shift }
+import ./staging { below, started }
 import ./tower { Floor }
 
 pub const ticks_in_a_beat = 12
@@ -25,8 +26,7 @@ pub data Player {
 
 // The seed varies how soon they start, and where they look first.
 pub fn play(job: Shift, seed: Int) -> Player {
-  var player = Player { game: Game.at_card_of(job), tool: shift.first_tool(job), dice: Dice(seed) }
-  player.game.dismiss_card()
+  var player = Player { game: started(job), tool: shift.first_tool(job), dice: Dice(seed) }
   player.wait(seed)
   if job == :lights_out { player.wax_ink_into_marked_rooms() } else { player.make(:open_windows) }
   while player.game.is_under_way() {
@@ -88,9 +88,7 @@ fn Player.settled_ink(self) -> List<Drop> {
   @game.world.darkness.drops.filter(drop => drop.form is :wet | :dried and drop.vy.abs() < 1.0)
 }
 
-fn Player.one_of(edit self, drops: [Drop]) -> Drop? {
-  drops.get(@dice.between(0.0, F64(drops.size)).to_int_clamped())
-}
+fn Player.one_of(edit self, drops: [Drop]) -> Drop? { drops.get(below(edit @dice, drops.size)) }
 
 fn is_on(drop: Drop, floor: Floor) -> Bool { tower.floor_at(drop.y) == floor }
 
@@ -183,13 +181,12 @@ test "each shift can be won with a fifth of its time and of each allowance to sp
 
 // Opens them all after `delay` ticks. After that, each second may bring a press on one of them.
 fn work_only_windows(job: Shift, delay: Int, restlessness: F64, edit dice: Dice) {
-  var game = Game.at_card_of(job)
-  game.dismiss_card()
+  var game = started(job)
   for tick in 0..job.deadline() {
     expect game.is_under_way()
     if tick == delay { game.set_all_windows(true) }
     if tick % 60 == 0 and dice.chance(restlessness) {
-      pane = tower.openings[dice.between(0.0, 20.0).to_int_clamped()].area
+      pane = tower.openings[below(edit dice, 20)].area
       game.press(shift.first_tool(job), pane.middle_x(), pane.middle_y())
     }
 
@@ -222,8 +219,7 @@ test "the crew finish Rush Job in overtime just as they would have with no deadl
     ticks += 1
   }
 
-  var game = Game.at_card_of(:rush_job)
-  game.dismiss_card()
+  var game = started(:rush_job)
   game.set_all_windows(true)
   while game.is_under_way() { game.advance() }
   for _ in 0..600 { game.advance() }

@@ -1,4 +1,4 @@
-import ./staging { count, deserted, hold, ink_on, puddle }
+import ./staging { count, crust, deserted, hold, ink_on, puddle, try_placing }
 
 test "a lamp sets a whole crust smoldering into soot, which settles upstairs" {
   var world = deserted(puddle(1, 212.0, 15, 1, form: :dried))
@@ -61,8 +61,7 @@ test "a lamp that's dropped on or under a stain burns it, wherever the stain is"
   var dice = Dice(seed)
   for floor in tower.floors {
     (x, boards) = (dice.between(0.0, tower.width), tower.floor_y(floor))
-    var stain = Drop.at(x, boards - dice.between(0.0, tower.floor_height)) else continue
-    stain.become(:dried)
+    stain = try_placing(:dried, x, boards - dice.between(0.0, tower.floor_height)) else continue
 
     // The lift shaft can't have one.
     if stain.form != :dried { continue }
@@ -90,9 +89,7 @@ test "a lamp isn't put out by deep ink on the floor above" {
 }
 
 test "a new lamp burns the whole of a crust that has burned before, far beyond its own heat" {
-  var crust = puddle(1, 12.0, 38, 1, form: :smoldering)
-  for edit drop in crust { drop.become(:dried) }
-  var world = deserted(crust)
+  var world = deserted(crust(1, 12.0, 38, has_burned: true))
   hold(edit world, :lamp, 30.0, 620.0, 1)
   expect 0 < count(world, :smoldering) < 15
 

@@ -1,5 +1,4 @@
-import ./drop
-import ./staging { puddle, staffed }
+import ./staging { crust, puddle, staffed }
 
 test "a cleaner with nothing left to do takes the stairs to the ink" {
   dirty_floor = each(1, 6)
@@ -23,9 +22,8 @@ test "everyone cheers once the tower is spotless" {
 }
 
 test "a cleaner passes nearer ink to reach the highest that has burned" {
-  (form, post) = each((drop.Form.smoldering, 8), (drop.Form.dried, 0))
-  var stains = puddle(8, 240.0, 2, 1, form: form) + puddle(5, 240.0, 2, 1, form: form)
-  for edit stain in stains { stain.become(:dried) }
+  (has_burned, post) = each((true, 8), (false, 0))
+  stains = crust(8, 240.0, 2, has_burned) + crust(5, 240.0, 2, has_burned)
   survey = Survey(stains + puddle(0, 240.0, 2, 1))
   var dice = Dice(1)
   expect next_post([Person(:cleaner, 0, 250.0)], 0, survey, edit dice) == post

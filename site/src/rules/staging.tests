@@ -1,11 +1,24 @@
-// Small worlds for the rules' tests.
+// Small worlds for the rules' tests, and the steps that those tests share.
 import ./hand { Tool }
 import ./person { Person, Role }
 import ./darkness { Darkness }
 import ./dice { Dice }
 import ./drop { Drop, Form }
+import ./game { Game }
+import ./shift { Shift }
 import ./tower
 import ./world { World }
+
+// A drop of this form, if there's space for one at that point.
+pub fn try_placing(form: Form, x: F64, y: F64, quirk: F64 = 0.5) -> Drop? {
+  var drop = try Drop.at(x, y, quirk: quirk)
+  drop.become(form)
+  drop
+}
+
+pub fn placed(form: Form, x: F64, y: F64, quirk: F64 = 0.5) -> Drop {
+  try_placing(form, x, y, quirk: quirk) else panic("that's in a wall")
+}
 
 // A block of drops that rests on a floor, starting at `left`.
 pub fn puddle(
@@ -19,12 +32,17 @@ pub fn puddle(
   for index in 0..across * deep {
     x = left + F64(index % across) * 8.0 + dice.roll()
     y = tower.floor_y(floor) - 3.5 - F64(index / across) * 8.0
-    var drop = Drop.at(x, y, quirk: dice.roll()) else panic("the puddle is in a wall")
-    drop.become(form)
-    drops.push(drop)
+    drops.push(placed(form, x, y, quirk: dice.roll()))
   }
 
   drops
+}
+
+// A row of stains on a floor. Those that have burned are as soot leaves them when it settles.
+pub fn crust(floor: tower.Floor, left: F64, across: Int, has_burned: Bool) -> List<Drop> {
+  var stains = puddle(floor, left, across, 1, form: if has_burned { :smoldering } else { :wet })
+  for edit stain in stains { stain.become(:dried) }
+  stains
 }
 
 // A tower with nobody in it, and just these drops.
@@ -36,6 +54,16 @@ pub fn deserted(take drops: List<Drop>, seed: Int = 1) -> World {
 pub fn staffed(take drops: List<Drop>, role: Role, floor: tower.Floor, x: F64) -> World {
   World { ..deserted(drops), people: [Person(role, floor, x)] }
 }
+
+// A shift whose card has just been dismissed.
+pub fn started(job: Shift) -> Game {
+  var game = Game.at_card_of(job)
+  game.dismiss_card()
+  game
+}
+
+// A whole number from zero up to the limit, but never the limit itself.
+pub fn below(edit dice: Dice, limit: Int) -> Int { dice.between(0.0, F64(limit)).to_int_clamped() }
 
 pub fn run(edit world: World, seconds: Int) {
   for _ in 0..seconds * 60 { world.advance() }

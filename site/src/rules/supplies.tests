@@ -1,5 +1,5 @@
 import ./hand { Tool }
-import ./staging { count, deserted, hold, puddle }
+import ./staging { count, deserted, hold, placed, puddle }
 import ./world { World }
 
 fn front_of(world: World) -> F64 { world.darkness.drops.map(drop => drop.x).max() else 0.0 }
@@ -53,11 +53,7 @@ test "a splash changes just the forms of ink that it should, and keeps the drop"
 }
 
 fn stains_on_lobby_ceiling() -> List<Drop> {
-  List.filled_by(9, number => {
-    var stain = Drop.at(232.0 + 6.0 * F64(number), 651.0) else panic("there's space in the lobby")
-    stain.become(:dried)
-    stain
-  })
+  List.filled_by(9, number => placed(:dried, 232.0 + 6.0 * F64(number), 651.0))
 }
 
 test "a supply that's held at the boards changes the puddle, and no stain on the ceiling below" {

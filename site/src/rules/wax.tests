@@ -28,9 +28,7 @@ test "a supervisor who's glued down pulls free, and takes the ink with him" {
 }
 
 test "wax wears off within 45 seconds, even if it's picked up on someone's clothes near the end" {
-  var drop = Drop.at(250.0, 716.5, quirk: each(0.0, 0.999)) else panic("there's space in the lobby")
-  drop.become(:tacky)
-  var world = deserted([drop])
+  var world = deserted([staging.placed(:tacky, 250.0, 716.5, quirk: each(0.0, 0.999))])
   staging.run(edit world, 28)
   expect count(world, :glued) == 1
 

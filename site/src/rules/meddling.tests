@@ -3,18 +3,19 @@ import ./crew
 import ./dice { Dice }
 import ./hand { Tool }
 import ./person { Person }
-import ./staging { puddle }
+import ./staging { below, puddle }
 import ./tower
 import ./world { World }
 
-// `ticks_down` has how long each person's present mishap has lasted.
-data Game { world: World, ticks_down: List<Int> }
+// A world that's checked after each tick. `ticks_down` has how long each person's present mishap
+// has lasted.
+data Watched { world: World, ticks_down: List<Int> }
 
-fn Game.new(take world: World) -> Game {
-  Game { ticks_down: List.filled(world.people.size, 0), world }
+fn Watched.new(take world: World) -> Watched {
+  Watched { ticks_down: List.filled(world.people.size, 0), world }
 }
 
-fn Game.run(edit self, ticks: Int) {
+fn Watched.run(edit self, ticks: Int) {
   for _ in 0..ticks {
     were_rising = @world.people.map(person => person.activity == :rising)
     @world.advance()
@@ -45,10 +46,8 @@ fn is_in_place(person: Person) -> Bool {
   person.y == inside.bottom and not tower.is_over_shaft(person.x, person.y)
 }
 
-fn below(edit dice: Dice, limit: Int) -> Int { dice.between(0.0, F64(limit)).to_int_clamped() }
-
 // Presses, holds, drags, and perhaps lets go. Half of the presses are aimed at someone.
-fn Game.meddle(edit self, edit dice: Dice) {
+fn Watched.meddle(edit self, edit dice: Dice) {
   victim = @world.people[below(edit dice, @world.people.size)]
   (x, y) = if dice.chance(0.5) {
     (victim.x + dice.wobble(10.0), victim.y - 15.0)
@@ -63,12 +62,12 @@ fn Game.meddle(edit self, edit dice: Dice) {
   if dice.chance(0.5) { @world.release() }
 }
 
-fn Game.finish(edit self) {
+fn Watched.finish(edit self) {
   @world.windows.set_all(true)
   @finish_within(600)
 }
 
-fn Game.finish_within(edit self, seconds: Int) {
+fn Watched.finish_within(edit self, seconds: Int) {
   @world.release()
   for _ in 0..seconds {
     if @world.darkness.drops.is_empty() { break }
@@ -78,62 +77,62 @@ fn Game.finish_within(edit self, seconds: Int) {
   expect @world.darkness.drops.is_empty()
 }
 
-fn Game.with_puddles(seed: Int, edit dice: Dice) -> Game {
+fn Watched.with_puddles(seed: Int, edit dice: Dice) -> Watched {
   drops = tower.floors.flat_map(floor => puddle(floor, dice.between(220.0, 400.0), 4, 2))
-  Game(World { ..staging.deserted(drops, seed: seed), people: crew.hire(edit dice) })
+  Watched(World { ..staging.deserted(drops, seed: seed), people: crew.hire(edit dice) })
 }
 
 test "after any meddling, each mishap is over in ten seconds and the crew finish" (seed: Int) {
   set_time_limit(300s)
-  var dice = Dice(seed), game = Game.with_puddles(seed, edit dice)
-  for _ in 0..40 { game.meddle(edit dice) }
-  game.finish()
+  var dice = Dice(seed), watched = Watched.with_puddles(seed, edit dice)
+  for _ in 0..40 { watched.meddle(edit dice) }
+  watched.finish()
 }
 
 test "the crew finish by either lobby window, whichever others are or were open" (seed: Int) {
   set_time_limit(600s)
-  var dice = Dice(seed), game = Game.with_puddles(seed, edit dice)
+  var dice = Dice(seed), watched = Watched.with_puddles(seed, edit dice)
   restlessness = dice.roll()
   for _ in 0..40 {
-    game.meddle(edit dice)
+    watched.meddle(edit dice)
     if dice.chance(restlessness) {
-      game.world.windows.toggle(below(edit dice, tower.window_count))
+      watched.world.windows.toggle(below(edit dice, tower.window_count))
     }
   }
 
   way_out = below(edit dice, 2)
-  if not game.world.windows.is_open[way_out] { game.world.windows.toggle(way_out) }
-  game.finish_within(15 * 60)
+  if not watched.world.windows.is_open[way_out] { watched.world.windows.toggle(way_out) }
+  watched.finish_within(15 * 60)
 }
 
 test "a brim full tower is finished too, with nobody down for long" {
   set_time_limit(300s)
-  var dice = Dice(4), game = Game(World(4))
-  game.world.windows.set_all(true)
-  for _ in 0..100 { game.meddle(edit dice) }
-  game.finish()
+  var dice = Dice(4), watched = Watched(World(4))
+  watched.world.windows.set_all(true)
+  for _ in 0..100 { watched.meddle(edit dice) }
+  watched.finish()
 }
 
 test "someone who's drenched in wax among peels keeps getting up, and is free in the end" {
   (role, x) = (each(person.Role.all), each(24.0, 250.0, 334.0, 378.0))
-  var game = Game(staging.staffed(puddle(2, x - 12.0, 6, 4), role, 2, x))
-  for step in 0..16 { game.world.press(:peel, x + 6.0 * F64(step), 550.0) }
-  game.world.press(:wax, x, 530.0)
+  var watched = Watched(staging.staffed(puddle(2, x - 12.0, 6, 4), role, 2, x))
+  for step in 0..16 { watched.world.press(:peel, x + 6.0 * F64(step), 550.0) }
+  watched.world.press(:wax, x, 530.0)
   var ticks_stuck = 0
   for _ in 0..20 * 60 {
-    game.world.move_hand(game.world.people[0].x, game.world.people[0].y - 20.0)
-    game.run(1)
-    if game.world.people[0].activity == :stuck { ticks_stuck += 1 }
+    watched.world.move_hand(watched.world.people[0].x, watched.world.people[0].y - 20.0)
+    watched.run(1)
+    if watched.world.people[0].activity == :stuck { ticks_stuck += 1 }
   }
 
   expect ticks_stuck > 5 * 60
 
   // A splash lasts for under 3 seconds, wax for 45, and the last mishap for 10.
-  game.world.release()
-  game.run(58 * 60)
+  watched.world.release()
+  watched.run(58 * 60)
   for _ in 0..60 * 60 {
-    game.run(1)
-    expect game.world.people[0].activity != :stuck
+    watched.run(1)
+    expect watched.world.people[0].activity != :stuck
   }
 }
 
@@ -152,6 +151,6 @@ test "a fall down the lift shaft is over in ten seconds, wherever the lift is go
     }
   }
 
-  var game = Game(world)
-  game.run(11 * 60)
+  var watched = Watched(world)
+  watched.run(11 * 60)
 }
