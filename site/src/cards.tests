@@ -1,13 +1,10 @@
 import test_tabs { BoundingBox, BrowserTab, css, wait }
 import ./helpers {
-  click_at, click_on_card, clock, drops, left_of, open_card, open_tower, put_lights_out,
-  start_shift, wait_in_small_window,
+  appearance, click_at, click_on_card, clock, drops, full_size, has_last_card, last_card, left_of,
+  open_tower, put_lights_out, start_shift, usual_buttons, wait_in_small_window,
 }
 
 with test_tabs
-
-fn result(tab: BrowserTab) -> List<Text> { tab.texts(css(".result h2, .result .details")) }
-fn shortages(tab: BrowserTab) -> List<Text> { tab.texts(css(".result .shortage")) }
 
 test "opening every window and waiting loses a shift, and the card says what was left" {
   set_time_limit(15m)
@@ -17,7 +14,7 @@ test "opening every window and waiting loses a shift, and the card says what was
   tab.press("w")
   tab.resize(320, 180)
   for _ in 0..job.seconds / 5 {
-    expect result(tab).is_empty()
+    expect not has_last_card(tab)
     figures = tab.texts(css(".totals b")).map(text => text.replace(",", "").to_int() else 0)
     expect figures.sum() == 4663
     wait(5s)
@@ -30,9 +27,10 @@ test "opening every window and waiting loses a shift, and the card says what was
     "{in_tower} drops were still in the tower."
   }
 
-  expect result(tab) == ["Out of time", undone] and clock(tab) == "0:00"
-  expect shortages(tab).is_empty()
-  expect tab.texts(css(".best")) == ["No best time"] and tab.stored_keys(:local).is_empty()
+  card = last_card(tab)
+  expect card.verdict == "Out of time" and card.details == undone and clock(tab) == "0:00"
+  expect card.shortage is none
+  expect card.best == "No best time" and tab.stored_keys(:local).is_empty()
 }
 
 test "a win's card gives its time, stays put under late presses, and leads on" {
@@ -42,19 +40,20 @@ test "a win's card gives its time, stays put under late presses, and leads on" {
   wait(200ms)
   put_lights_out(tab)
   wait_in_small_window(tab, 10s)
-  won: List<Text> = ["Won in 0:10.2", "Left over: Wax 4.4 s, Banana 6, Night 2.7 s."]
-  expect result(tab) == won and tab.is_focused(css(".result"))
+  won = last_card(tab)
+  expect won.details == "Left over: Wax 4.4 s, Banana 6, Night 2.7 s."
+  expect won.verdict == "Won in 0:10.2" and tab.is_focused(css(".result"))
 
   for key in ["space", "enter", "7", "w"] { tab.press(key) }
   click_at(tab, 272.0, 684.0)
   wait(1s)
-  expect result(tab) == won and drops(tab, "Night sky") == 4660 and clock(tab) == "0:50"
+  expect last_card(tab) == won and drops(tab, "Night sky") == 4660 and clock(tab) == "0:50"
 
   (tabs, card) = each((1, ["Lights Out"]), (2, ["Bubble Bath"]), (3, List<Text>()))
   tab.focus(css(".result"))
   for _ in 0..tabs { tab.press("tab") }
   tab.press("enter")
-  expect tab.texts(css("dialog h2")) == card and result(tab).is_empty()
+  expect tab.texts(css("dialog h2")) == card and not has_last_card(tab)
   expect drops(tab, "Night sky") == [4663, 4294, 0][tabs - 1]
 }
 
@@ -65,20 +64,9 @@ test "ten seconds that are cut short by the deadline lose, and the card says by 
   wait_in_small_window(tab, 50.2s)
   put_lights_out(tab)
   wait_in_small_window(tab, 10s)
-  expect result(tab) == ["Out of time", "The rooms were right, but only for 9.8 s of the ten."]
-}
-
-fn buttons(tab: BrowserTab) -> List<Text> { tab.texts(css(".result button")) }
-
-const usual_buttons: List<Text> = ["Try again", "Next shift", "Free play"]
-
-// The figures, and a grid of points in the tower that's fine enough to catch the crew.
-fn appearance(tab: BrowserTab) -> (List<Text>, List<Int>) {
-  points = List.filled_by(9 * 64, n => (4.0 + 8.0 * F64(n % 64), 60.0 + 80.0 * F64(n / 64)))
-  (
-    tab.texts(css(".bulletin, .ledger, .windows")),
-    points.map(((x, y)) => helpers.lightness(tab, x, y)),
-  )
+  card = last_card(tab)
+  expect card.verdict == "Out of time"
+  expect card.details == "The rooms were right, but only for 9.8 s of the ten."
 }
 
 test "overtime takes up Bubble Bath where the deadline left it, and the clock counts up" {
@@ -90,8 +78,9 @@ test "overtime takes up Bubble Bath where the deadline left it, and the clock co
   wait_in_small_window(tab, 179s)
   tray = tab.texts(css(".tray"))
   wait(1s)
-  expect buttons(tab) == ["Overtime"] + usual_buttons
-  at_deadline = appearance(tab)
+  expect last_card(tab).buttons == ["Overtime"] + usual_buttons
+  slips = ".bulletin, .ledger, .windows"
+  at_deadline = appearance(tab, slips, full_size)
 
   tab.set_frame_rate(1)
   wait(60s)
@@ -101,8 +90,8 @@ test "overtime takes up Bubble Bath where the deadline left it, and the clock co
   // The pause lets a frame be painted without a tick.
   tab.press("p")
   wait(2s)
-  expect result(tab).is_empty() and tab.texts(css(".clock.nearly-up")) == ["+0:00"]
-  expect appearance(tab) == at_deadline and tab.texts(css(".tray")) == tray
+  expect not has_last_card(tab) and tab.texts(css(".clock.nearly-up")) == ["+0:00"]
+  expect appearance(tab, slips, full_size) == at_deadline and tab.texts(css(".tray")) == tray
   expect tab.is_enabled("Shut all windows")
 
   tab.press("p")
@@ -122,7 +111,7 @@ test "overtime finishes Lights Out's count of seconds, and that's no best time" 
   if has_won {
     put_lights_out(tab)
     wait_in_small_window(tab, 10s)
-    expect result(tab)[0] == "Won in 0:10.0" and buttons(tab) == usual_buttons
+    expect last_card(tab).verdict == "Won in 0:10.0" and last_card(tab).buttons == usual_buttons
     click_on_card(tab, "Try again")
     tab.click("Start the shift")
   }
@@ -131,18 +120,22 @@ test "overtime finishes Lights Out's count of seconds, and that's no best time" 
   wait_in_small_window(tab, 56s)
   put_lights_out(tab)
   wait_in_small_window(tab, 5s)
-  expect result(tab) == ["Out of time", "The rooms were right, but only for 4.0 s of the ten."]
+  lost = last_card(tab)
+  expect lost.verdict == "Out of time"
+  expect lost.details == "The rooms were right, but only for 4.0 s of the ten."
 
   // Overtime ends a pause that was begun under the card.
   tab.press("p")
   click_on_card(tab, "Overtime")
   wait_in_small_window(tab, 5.8s)
-  expect result(tab).is_empty() and tab.is_visible("Held for 9.8 s")
+  expect not has_last_card(tab) and tab.is_visible("Held for 9.8 s")
   wait(200ms)
   tab.screenshot("finished")
-  expect result(tab) == ["Finished in 1:06.0", "Left over: Wax 4.4 s, Banana 6, Night 2.7 s."]
-  expect buttons(tab) == usual_buttons and tab.is_focused(css(".result")) and clock(tab) == "+0:06"
-  expect tab.texts(css(".best")) == [if has_won { "Best 0:10.0" } else { "No best time" }]
+  finished = last_card(tab)
+  expect finished.verdict == "Finished in 1:06.0" and finished.buttons == usual_buttons
+  expect finished.details == "Left over: Wax 4.4 s, Banana 6, Night 2.7 s."
+  expect tab.is_focused(css(".result")) and clock(tab) == "+0:06"
+  expect finished.best == (if has_won { "Best 0:10.0" } else { "No best time" })
   expect tab.stored(:local, "best-time/lights_out") == saved and (saved is not none) == has_won
 }
 
@@ -178,7 +171,7 @@ test "overtime that's over in its first frame still leaves the focus on the card
   wait_in_small_window(tab, 10s)
   click_on_card(tab, "Overtime")
   wait(200ms)
-  expect result(tab)[0] == "Finished in 1:00.1" and tab.is_focused(css(".result"))
+  expect last_card(tab).verdict == "Finished in 1:00.1" and tab.is_focused(css(".result"))
 }
 
 // Each match is wholly in the window, and has nothing that spills out of it sideways.
@@ -243,7 +236,7 @@ test "on a phone Overtime can be pressed, and the picture stays put for ten minu
   places = places_on_phones(tab, ".tools button", "in-time")
   wait(120s)
   expect places_on_phones(tab, ".result, .result button", "out-of-time") == places
-  expect buttons(tab) == ["Overtime"] + usual_buttons
+  expect last_card(tab).buttons == ["Overtime"] + usual_buttons
 
   tab.resize(320, 568)
   wait(1s)
@@ -267,7 +260,7 @@ test "on a phone the picture stays put as overtime ends" {
   expect places_on_phones(tab, ".tools button", "holding-on") == places
   wait(6s)
   expect places_on_phones(tab, ".result, .result h2, .result button", "finished") == places
-  expect result(tab)[0] == "Finished in 1:06.0"
+  expect last_card(tab).verdict == "Finished in 1:06.0"
 }
 
 fn goal(tab: BrowserTab) -> List<Text> { tab.texts(css(".news")) }
@@ -287,8 +280,8 @@ test "with its Night all gone, Lights Out's card and overtime say that it may be
 
   wait_in_small_window(tab, 57.2s)
   line = "Out of Night. This may be hopeless."
-  expect shortages(tab) == [line] and goal(tab) == usual_goal
-  expect buttons(tab) == ["Overtime"] + usual_buttons
+  expect last_card(tab).shortage == line and goal(tab) == usual_goal
+  expect last_card(tab).buttons == ["Overtime"] + usual_buttons
 
   click_on_card(tab, "Overtime")
   expect goal(tab) == [line] and tab.is_visible("0 of 3 unlit, 24 of 24 lit")
@@ -305,7 +298,7 @@ test "Last Tuesday isn't called hopeless until its last lamp is dropped in overt
   start_shift(tab, "Last Tuesday")
   for _ in 0..29 { click_at(tab, -100.0, 100.0) }
   wait_in_small_window(tab, 120s)
-  expect result(tab)[0] == "Out of time" and shortages(tab).is_empty()
+  expect last_card(tab).verdict == "Out of time" and last_card(tab).shortage is none
 
   click_on_card(tab, "Overtime")
   expect goal(tab) == spotless_goal
@@ -314,7 +307,7 @@ test "Last Tuesday isn't called hopeless until its last lamp is dropped in overt
 }
 
 // A touch screen has taller buttons, which leave a card the least room.
-fn lose_with_nothing_left(job: Shift, lines: List<Text>) {
+fn lose_with_nothing_left(job: Shift, line: Text?) {
   tab = open_tower(has_touch_screen: true)
   start_shift(tab, job.title)
   tab.press("w")
@@ -330,33 +323,33 @@ fn lose_with_nothing_left(job: Shift, lines: List<Text>) {
   }
 
   expect left_of(tab, shift.first_tool(job).name) == "None left" and goal(tab) == usual_goal
-  while result(tab).is_empty() { wait(1s) }
+  while not has_last_card(tab) { wait(1s) }
   wait(1s)
-  expect shortages(tab) == lines and goal(tab) == usual_goal
+  expect last_card(tab).shortage == line and goal(tab) == usual_goal
   expect places_on_phones(tab, ".result, .result p, .result button", "spent-{job.name}") == places
 
   tab.resize(320, 568)
   tab.tap("Overtime")
-  expect goal(tab) == (if lines.is_empty() { usual_goal } else { lines })
+  expect goal(tab) == [line else usual_goal[0]]
   expect places_on_phones(tab, ".job, .news", "hopeless-{job.name}") == places
 }
 
 test "Bubble Bath says when it's out of soap, and that moves nothing on a phone" {
   set_time_limit(15m)
-  lose_with_nothing_left(:bubble_bath, ["Out of soap. This may be hopeless."])
+  lose_with_nothing_left(:bubble_bath, "Out of soap. This may be hopeless.")
 }
 
 test "Last Tuesday says when it's out of lamps, and that moves nothing on a phone" {
   set_time_limit(15m)
-  lose_with_nothing_left(:last_tuesday, ["Out of lamps. This may be hopeless."])
+  lose_with_nothing_left(:last_tuesday, "Out of lamps. This may be hopeless.")
 }
 
 test "Lights Out says when it's out of Night, and that moves nothing on a phone" {
   set_time_limit(15m)
-  lose_with_nothing_left(:lights_out, ["Out of Night. This may be hopeless."])
+  lose_with_nothing_left(:lights_out, "Out of Night. This may be hopeless.")
 }
 
 test "Rush Job says nothing when it's out of water, and that moves nothing on a phone" {
   set_time_limit(30m)
-  lose_with_nothing_left(:rush_job, [])
+  lose_with_nothing_left(:rush_job, none)
 }

@@ -1,7 +1,15 @@
 // Steps and readings for page tests, in the tower's own units.
 import test_tabs { BrowserTab, TestColor, css, open_blank_tab, wait }
 
-// In a window of this size a unit is one pixel, and the tower's corner is at (344, 142).
+// Where the tower's corner is on the canvas, and how many pixels a unit takes.
+pub data Framing { left: F64, top: F64, scale: F64 }
+
+// These go with windows of 1,200 by 892 and of 844 by 446.
+pub const full_size = Framing { left: 344.0, top: 142.0, scale: 1.0 }
+pub const half_size = Framing { left: 102.0, top: 71.0, scale: 0.5 }
+
+fn Framing.pixel(self, x: F64, y: F64) -> (F64, F64) { (@left + x * @scale, @top + y * @scale) }
+
 pub fn open_tower(has_touch_screen: Bool = false) -> BrowserTab {
   tab = open_blank_tab()
   if has_touch_screen { tab.add_touch_screen() }
@@ -12,14 +20,18 @@ pub fn open_tower(has_touch_screen: Bool = false) -> BrowserTab {
   tab
 }
 
-pub fn color(tab: BrowserTab, x: F64, y: F64) -> TestColor {
-  tab.color_at(css("canvas"), x + 344.0, y + 142.0)
+pub fn color(tab: BrowserTab, x: F64, y: F64, framing: Framing = full_size) -> TestColor {
+  (across, down) = framing.pixel(x, y)
+  tab.color_at(css("canvas"), across, down)
 }
 
 // How light the canvas is at a point, from 0 to 255.
 pub fn lightness(tab: BrowserTab, x: F64, y: F64) -> Int { color(tab, x, y).g }
 
-pub fn point(tab: BrowserTab, x: F64, y: F64) { tab.point_at(css("canvas"), x + 344.0, y + 142.0) }
+pub fn point(tab: BrowserTab, x: F64, y: F64, framing: Framing = full_size) {
+  (across, down) = framing.pixel(x, y)
+  tab.point_at(css("canvas"), across, down)
+}
 
 pub fn click_at(tab: BrowserTab, x: F64, y: F64) {
   point(tab, x, y)
@@ -30,6 +42,12 @@ pub fn click_at(tab: BrowserTab, x: F64, y: F64) {
 // The average lightness of a row of points across the sky.
 pub fn sky_lightness(tab: BrowserTab, y: F64) -> Int {
   [-300.0, -200.0, -100.0, 0.0, 100.0, 400.0, 500.0, 800.0].sum(x => lightness(tab, x, y)) / 8
+}
+
+// What these slips say, and a grid of points in the tower that's fine enough to catch the crew.
+pub fn appearance(tab: BrowserTab, slips: Str, framing: Framing) -> (List<Text>, List<Int>) {
+  points = List.filled_by(9 * 64, n => (4.0 + 8.0 * F64(n % 64), 60.0 + 80.0 * F64(n / 64)))
+  (tab.texts(css(slips)), points.map(((x, y)) => color(tab, x, y, framing: framing).g))
 }
 
 // The figure beside a heading in the ledger.
@@ -63,6 +81,22 @@ pub fn open_card(tab: BrowserTab, title: Str) {
 pub fn start_shift(tab: BrowserTab, title: Str) {
   open_card(tab, title)
   tab.click("Start the shift")
+}
+
+// All that a shift's last card says. Its `details` end with the `shortage`, if it has one.
+pub data LastCard { verdict: Text, best: Text, details: Text, shortage: Text?, buttons: List<Text> }
+
+pub const usual_buttons: List<Text> = ["Try again", "Next shift", "Free play"]
+
+pub fn has_last_card(tab: BrowserTab) -> Bool { tab.count(css(".result")) > 0 }
+
+pub fn last_card(tab: BrowserTab) -> LastCard {
+  [verdict, best, details] = tab.texts(css(".result h2, .result .best, .result .details"))
+    else panic("there's no whole last card")
+  shortages = tab.texts(css(".result .shortage"))
+  expect shortages.size <= 1
+  buttons = tab.texts(css(".result button"))
+  LastCard { verdict, best, details, shortage: shortages.first(), buttons }
 }
 
 // A last card takes no clicks in its first second.

@@ -1,15 +1,16 @@
 import test_tabs { BrowserTab, css, wait }
-import ./helpers { drops, open_tower, put_lights_out, start_shift, wait_in_small_window }
+import ./helpers { drops, last_card, open_tower, put_lights_out, start_shift, wait_in_small_window }
 
 with test_tabs
 
-// Wins Lights Out ten seconds after this delay, and gives what its card says.
+// Wins Lights Out ten seconds after this delay, and gives its card's verdict and best time.
 fn win_after(tab: BrowserTab, delay: Duration) -> List<Text> {
   start_shift(tab, "Lights Out")
   wait(delay)
   put_lights_out(tab)
   wait_in_small_window(tab, 10s)
-  tab.texts(css(".result h2, .result .best"))
+  card = last_card(tab)
+  [card.verdict, card.best]
 }
 
 fn listed(tab: BrowserTab) -> List<Text> {
@@ -28,7 +29,8 @@ test "only a faster win replaces a best time, which outlasts a reload" {
   expect win_after(tab, 2s) == ["Won in 0:12.0", "Best 0:11.0"]
   start_shift(tab, "Lights Out")
   wait_in_small_window(tab, 60s)
-  expect tab.texts(css(".result h2, .result .best")) == ["Out of time", "Best 0:11.0"]
+  lost = last_card(tab)
+  expect lost.verdict == "Out of time" and lost.best == "Best 0:11.0"
 
   tab.reload()
   expect drops(tab, "Night sky") == 0 and tab.count(css(".clock")) == 0

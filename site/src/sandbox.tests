@@ -1,36 +1,24 @@
-import test_tabs { BrowserTab, css, wait }
+import test_tabs { BrowserTab, wait }
 import ./figures
-import ./helpers { click_at, has_ring, open_card, open_tower, start_shift }
+import ./helpers {
+  appearance, click_at, half_size, has_ring, last_card, open_card, open_tower, point, start_shift,
+}
 import ./rules/player { Gesture }
 
 with test_tabs
-
-// In a window of 844 by 446 a unit is half a pixel, and the tower's corner is at (102, 71).
-fn aim(tab: BrowserTab, x: F64, y: F64) {
-  tab.point_at(css("canvas"), 102.0 + x / 2.0, 71.0 + y / 2.0)
-}
 
 fn perform(tab: BrowserTab, gesture: Gesture) {
   match gesture {
     :pick(tool) => tab.press("{Int(tool) + 1}")
     :open_windows => tab.press("w")
     :press(x, y) => {
-      aim(tab, x, y)
+      point(tab, x, y, framing: half_size)
       tab.pointer_down()
     }
-    :drag(x, y) => aim(tab, x, y)
+    :drag(x, y) => point(tab, x, y, framing: half_size)
     :release => tab.pointer_up()
     :wait => wait(200ms)
   }
-}
-
-// The figures, and a grid of points in the tower that's fine enough to catch the crew.
-fn appearance(tab: BrowserTab) -> (List<Text>, List<Int>) {
-  points = List.filled_by(9 * 32, n => (104.0 + 8.0 * F64(n % 32), 101.0 + 40.0 * F64(n / 32)))
-  (
-    tab.texts(css(".report, .tray, .controls")),
-    points.map(((x, y)) => tab.color_at(css("canvas"), x, y).g),
-  )
 }
 
 // The gestures were worked out against the rules alone. They win here on the very same tick only
@@ -41,12 +29,14 @@ fn win_and_try_again(job: Shift) {
   tab.resize(844, 446)
   open_card(tab, job.title)
   wait(3s)
-  first = appearance(tab)
+  slips = ".report, .tray, .controls"
+  first = appearance(tab, slips, half_size)
 
   tab.click("Start the shift")
   for gesture in rehearsal.gestures { perform(tab, gesture) }
   time = figures.time_taken(rehearsal.game.attempt?.ticks else 0)
-  expect tab.texts(css(".result h2, .result .best")) == ["Won in {time}", "Best {time}"]
+  card = last_card(tab)
+  expect card.verdict == "Won in {time}" and card.best == "Best {time}"
   expect tab.stored_keys(:local) == ["best-time/{job.name}"]
 
   // The win may have come partway through a drag.
@@ -59,7 +49,7 @@ fn win_and_try_again(job: Shift) {
 
   tab.click("Try again")
   wait(3s)
-  expect appearance(tab) == first
+  expect appearance(tab, slips, half_size) == first
 }
 
 test "a player's gestures win Bubble Bath, and another try starts as the first did" {

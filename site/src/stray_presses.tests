@@ -1,18 +1,16 @@
 import test_tabs { BoundingBox, BrowserTab, css, wait }
 import ./helpers {
-  click_at, clock, left_of, open_card, open_tower, put_lights_out, start_shift,
-  wait_in_small_window,
+  click_at, clock, has_last_card, last_card, left_of, open_card, open_tower, put_lights_out,
+  start_shift, wait_in_small_window,
 }
 import ./rules/game { Stage }
 
 with test_tabs
 
-fn verdict(tab: BrowserTab) -> List<Text> { tab.texts(css(".result h2")) }
-
 // The card comes up in the last frame of this wait.
 fn run_to_deadline(tab: BrowserTab, time_left: Duration) {
   wait_in_small_window(tab, time_left - 200ms)
-  while verdict(tab).is_empty() { wait(10ms) }
+  while not has_last_card(tab) { wait(10ms) }
 }
 
 fn middle(box: BoundingBox) -> (F64, F64) { (box.x + box.width / 2.0, box.y + box.height / 2.0) }
@@ -43,10 +41,10 @@ test "a late click for Night leaves the last card up, and a later click or a key
   run_to_deadline(tab, 60s)
   wait(200ms)
   Pointer.mouse.click(tab, night)
-  expect verdict(tab) == ["Out of time"]
+  expect last_card(tab).verdict == "Out of time"
   wait(1s)
   tab.click("Overtime")
-  expect verdict(tab).is_empty() and clock(tab) == "+0:00"
+  expect not has_last_card(tab) and clock(tab) == "+0:00"
 
   for label in ["Start over", "Restart the shift", "Start the shift"] { tab.click(label) }
   run_to_deadline(tab, 60s)
@@ -57,7 +55,7 @@ test "a late click for Night leaves the last card up, and a later click or a key
   tab.click("Start the shift")
   run_to_deadline(tab, 60s)
   for key in ["tab", "enter"] { tab.press(key) }
-  expect verdict(tab).is_empty() and clock(tab) == "+0:00"
+  expect not has_last_card(tab) and clock(tab) == "+0:00"
 }
 
 // Plays Lights Out until a last card of this kind is half a second away.
@@ -80,7 +78,7 @@ test "no press that begins before a last card is a second old does anything to i
   tab = open_tower()
   come_close_to(tab, ending)
   pointer.go_down(tab, middle(tab.bounding_box("Night")))
-  while verdict(tab).is_empty() { wait(10ms) }
+  while not has_last_card(tab) { wait(10ms) }
   card = tab.screen()
   pointer.come_up(tab)
   expect tab.screen() == card
@@ -101,7 +99,7 @@ test "no press that begins before a last card is a second old does anything to i
   expect tab.screen() == card
 
   pointer.click(tab, spots[0])
-  expect verdict(tab).is_empty()
+  expect not has_last_card(tab)
 }
 
 test "a double click on Start the shift drops no lamp, but a later click there does" {
