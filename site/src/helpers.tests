@@ -107,6 +107,9 @@ pub fn click_on_card(tab: BrowserTab, label: Str) {
 
 pub fn clock(tab: BrowserTab) -> Text { tab.texts(css(".clock"))[0] }
 
+// The report's line in a shift, which is the goal unless overtime may be hopeless.
+pub fn goal(tab: BrowserTab) -> List<Text> { tab.texts(css(".news")) }
+
 // What the tray says is left of a supply, which goes by its name in the code.
 pub fn left_of(tab: BrowserTab, tool: Str) -> Text { tab.texts(css(".tool-{tool} .left"))[0] }
 
