@@ -2,21 +2,10 @@
 // The picture comes back by itself after the browser has reset its graphics.
 import assert from "node:assert/strict";
 import { createHash } from "node:crypto";
-import { withTab } from "./support/chromium.mjs";
+import { onCanvas, withTower } from "./support/tower.mjs";
 
-// This runs in the page. Frames come only when they're asked for, 15 to a second, so that a slow
-// machine changes nothing.
+// This runs in the page.
 function installStandIns() {
-  let now = 0, waiting = [];
-  window.requestAnimationFrame = callback => waiting.push(callback);
-  window.runFrames = async count => {
-    for (let frame = 0; frame < count; frame++) {
-      now += 1000 / 15;
-      for (const callback of waiting.splice(0)) callback(now);
-      await new Promise(done => setTimeout(done));
-    }
-  };
-
   // The pens that have been asked for since the picture was last sized. Most of their canvases
   // aren't in the document.
   const pens = new Set();
@@ -38,26 +27,14 @@ function installStandIns() {
   };
 }
 
-await withTab(["--disable-gpu"], async tab => {
-  const wait = seconds => tab.call(count => runFrames(count), Math.ceil(seconds * 15));
+await withTower(async ({ tab, open, wait }) => {
   const figures = () => tab.texts(".clock, .ledger dd, .left");
   const resetAll = () => tab.call(() => pensInUse().forEach(loseAndRestore));
-
-  // At 1,200 by 892 a unit is one pixel, and the tower's corner is at (344, 142).
-  const pressTower = (x, y) => tab.clickAt(x + 344, y + 142);
+  const pressTower = (x, y) => tab.clickAt(...onCanvas(x, y));
 
   async function picture() {
     const data = await tab.call(() => document.querySelector("canvas").toDataURL());
     return createHash("sha256").update(data).digest("hex");
-  }
-
-  async function open(title) {
-    await tab.load();
-    if (title !== "Free play") {
-      for (const label of ["Shifts", title, "Start the shift"]) await tab.click(label);
-    }
-
-    await wait(0.2);
   }
 
   async function expectToOutlastTwoResets(game) {
@@ -72,7 +49,6 @@ await withTab(["--disable-gpu"], async tab => {
   }
 
   await tab.beforeEachLoad(installStandIns);
-  await tab.resize(1200, 892);
 
   await open("Bubble Bath");
   await pressTower(100, 700);

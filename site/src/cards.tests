@@ -1,7 +1,7 @@
 import test_tabs { css, wait }
 import ./helpers {
-  click_at, clock, drops, has_last_card, last_card, open_tower, put_lights_out, start_shift,
-  wait_in_small_window,
+  click_at, click_on_card, clock, drops, has_last_card, last_card, open_tower, put_lights_out,
+  start_shift, wait_in_small_window,
 }
 
 with test_tabs
@@ -67,4 +67,21 @@ test "ten seconds that are cut short by the deadline lose, and the card says by 
   card = last_card(tab)
   expect card.verdict == "Out of time"
   expect card.details == "The rooms were right, but only for 9.8 s of the ten."
+}
+
+test "nine lamps leave 11 drops of Last Tuesday, and its card has no line about lamps" {
+  set_time_limit(10m)
+  tab = open_tower()
+  start_shift(tab, "Last Tuesday")
+  tab.press("w")
+  for y in [70.0, 150.0, 230.0] {
+    for x in [100.0, 260.0, 420.0] { click_at(tab, x, y) }
+  }
+
+  wait_in_small_window(tab, 120s)
+  card = last_card(tab)
+  expect card.details == "11 drops were still in the tower." and card.shortage is none
+  expect ["Wet ink", "Dried on", "Night sky"].map(row => drops(tab, row)) == [10, 1, 4652]
+  click_on_card(tab, "Next shift")
+  expect tab.texts(css("dialog h2")) == ["Rush Job"]
 }

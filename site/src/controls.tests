@@ -1,5 +1,7 @@
 import test_tabs { BrowserTab, css, wait }
-import ./helpers { click_at, clock, drops, open_card, open_tower, sky_lightness, start_shift }
+import ./helpers {
+  click_at, clock, drops, open_card, open_tower, picked, sky_lightness, start_shift,
+}
 import ./rules/tower
 
 with test_tabs
@@ -48,7 +50,7 @@ test "the keys do what the buttons say they do" {
   tab = open_tower()
   for index, name in ["Water", "Soap", "Wax", "Lamp", "Glove", "Banana", "Night"] {
     tab.press("{index + 1}")
-    expect tab.attribute(css(".tools [aria-pressed=true]"), "aria-label") == name
+    expect picked(tab) == name
   }
 
   tab.press("w")
@@ -179,4 +181,19 @@ test "overtime stops whenever the shift would, and leaving it asks first" {
   tab.click("Restart the shift")
   expect tab.texts(css("dialog h2")) == ["Rush Job"] and tab.is_visible("Start the shift")
   expect clock(tab) == "2:30" and tab.count(css(".nearly-up")) == 0
+}
+
+test "free play runs on under the list of shifts, and under the question about starting over" {
+  set_time_limit(120s)
+  tab = open_tower()
+  tab.press("w")
+  tab.click("Shifts")
+  wait(1s)
+  spilled = drops(tab, "Night sky")
+  expect tab.is_visible("Night shifts") and spilled > 0
+
+  tab.click("Close")
+  tab.click("Start over")
+  wait(1s)
+  expect tab.is_visible("Start over?") and drops(tab, "Night sky") > spilled
 }

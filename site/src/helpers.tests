@@ -110,6 +110,11 @@ pub fn clock(tab: BrowserTab) -> Text { tab.texts(css(".clock"))[0] }
 // The report's line in a shift, which is the goal unless overtime may be hopeless.
 pub fn goal(tab: BrowserTab) -> List<Text> { tab.texts(css(".news")) }
 
+// The label of the supply that's picked in the tray.
+pub fn picked(tab: BrowserTab) -> Text? {
+  tab.attribute(css(".tools [aria-pressed=true]"), "aria-label")
+}
+
 // What the tray says is left of a supply, which goes by its name in the code.
 pub fn left_of(tab: BrowserTab, tool: Str) -> Text { tab.texts(css(".tool-{tool} .left"))[0] }
 

@@ -111,3 +111,20 @@ test "overtime that's over in its first frame still leaves the focus on the card
   wait(200ms)
   expect last_card(tab).verdict == "Finished in 1:00.1" and tab.is_focused(css(".result"))
 }
+
+test "the crew finish Rush Job in overtime, and the card leaves the glove out of what's left over" {
+  set_time_limit(20m)
+  tab = open_tower()
+  start_shift(tab, "Rush Job")
+  tab.press("w")
+  wait_in_small_window(tab, 150s)
+  expect last_card(tab).details == "166 drops were still in the tower."
+
+  click_on_card(tab, "Overtime")
+  wait_in_small_window(tab, 93s)
+  card = last_card(tab)
+  expect card.verdict == "Finished in 4:02.5" and card.best == "No best time"
+  expect card.details == "Left over: Water 30.0 s."
+  click_on_card(tab, "Next shift")
+  expect tab.texts(css("dialog h2")) == ["Lights Out"]
+}

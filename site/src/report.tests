@@ -1,5 +1,5 @@
 import test_tabs { BrowserTab, css, wait }
-import ./helpers { click_at, drops, open_tower, start_shift }
+import ./helpers { click_at, clock, drops, open_tower, start_shift, wait_in_small_window }
 import ./rules/tower
 
 with test_tabs
@@ -103,4 +103,21 @@ test "Lights Out's report counts the rooms and the seconds, and a stray drop und
   expect tab.texts(css(".progress")) == ["3 of 3 unlit, 24 of 24 lit", "Held for 2.0 s"]
   click_at(tab, 272.0, 684.0)
   expect tab.texts(css(".progress")) == ["3 of 3 unlit, 23 of 24 lit", "Held for 0.0 s"]
+}
+
+test "the clock turns red as soon as it reads 0:10" {
+  set_time_limit(5m)
+  tab = open_tower()
+  start_shift(tab, "Lights Out")
+  wait_in_small_window(tab, 49.2s)
+  expect clock(tab) == "0:11"
+
+  // At this rate, every tick is shown.
+  tab.set_frame_rate(60)
+  while clock(tab) == "0:11" {
+    expect tab.count(css(".nearly-up")) == 0
+    wait(10ms)
+  }
+
+  expect tab.texts(css(".clock.nearly-up")) == ["0:10"]
 }

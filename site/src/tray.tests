@@ -1,5 +1,5 @@
 import test_tabs { BrowserTab, css, wait }
-import ./helpers { click_at, drops, is_red, left_of, open_tower, point, start_shift }
+import ./helpers { click_at, drops, is_red, left_of, open_tower, picked, point, start_shift }
 
 with test_tabs
 
@@ -78,4 +78,40 @@ test "one lamp more than was issued doesn't appear" {
   for x in [60.0, 440.0] { click_at(tab, x, 719.0) }
   wait(200ms)
   expect has_lamp(tab, 60.0) and not has_lamp(tab, 440.0) and left_of(tab, "lamp") == "None left"
+}
+
+test "a supply that's picked partway through a pour waits for the next press" {
+  set_time_limit(120s)
+  tab = open_tower()
+  start_shift(tab, "Lights Out")
+  point(tab, -100.0, 100.0)
+  tab.pointer_down()
+  wait(1s)
+  tab.press("3")
+  wait(1s)
+  tab.pointer_up()
+  expect picked(tab) == "Wax"
+    and left_of(tab, "night") == "0.9 s"
+    and left_of(tab, "wax") == "5.0 s"
+
+  click_at(tab, -100.0, 100.0)
+  expect left_of(tab, "wax") == "4.9 s" and left_of(tab, "night") == "0.9 s"
+}
+
+test "each shift picks its first supply, and free play keeps whatever was picked" {
+  set_time_limit(120s)
+  tab = open_tower()
+  expect picked(tab) == "Water"
+  tab.click("Shifts")
+  for (title, supply) in [
+    ("Bubble Bath", "Soap"), ("Last Tuesday", "Lamp"), ("Rush Job", "Water"),
+    ("Lights Out", "Night"),
+  ] {
+    tab.click(css(".shifts button", text: title))
+    expect picked(tab) == supply
+    tab.click("Other shifts")
+  }
+
+  tab.click("Free play")
+  expect picked(tab) == "Night" and tab.count(css("dialog, .clock")) == 0
 }

@@ -52,7 +52,7 @@ export async function withTab(flags, steps) {
     const { sessionId } = await browser("Target.attachToTarget", { targetId, flatten: true });
     const send = (method, params) => browser(method, params, sessionId);
     await send("Page.enable");
-    await steps(tabFor(browser, send, `http://127.0.0.1:${server.address().port}/`));
+    await steps(tabFor(send, `http://127.0.0.1:${server.address().port}/`));
   };
 
   try {
@@ -65,11 +65,10 @@ export async function withTab(flags, steps) {
   }
 }
 
-function tabFor(browser, send, url) {
+function tabFor(send, url) {
+  const buttonBits = { left: 1, right: 2 };
+  let buttons = 0;
   const tab = {
-    browser,
-    send,
-
     // Runs a function in the page.
     async call(code, ...values) {
       const expression = `(${code})(...${JSON.stringify(values)})`;
@@ -93,10 +92,22 @@ function tabFor(browser, send, url) {
     resize: (width, height) =>
       send("Emulation.setDeviceMetricsOverride", { width, height, deviceScaleFactor: 1, mobile: false }),
 
+    pointAt: (x, y) => send("Input.dispatchMouseEvent", { type: "mouseMoved", x, y }),
+
+    // The button is "left" or "right".
+    buttonDown(button, x, y) {
+      buttons |= buttonBits[button];
+      return send("Input.dispatchMouseEvent", { type: "mousePressed", x, y, button, buttons, clickCount: 1 });
+    },
+
+    buttonUp(button, x, y) {
+      buttons &= ~buttonBits[button];
+      return send("Input.dispatchMouseEvent", { type: "mouseReleased", x, y, button, buttons, clickCount: 1 });
+    },
+
     async clickAt(x, y) {
-      for (const type of ["mousePressed", "mouseReleased"]) {
-        await send("Input.dispatchMouseEvent", { type, x, y, button: "left", clickCount: 1 });
-      }
+      await tab.buttonDown("left", x, y);
+      await tab.buttonUp("left", x, y);
     },
 
     async click(label) {
