@@ -2,19 +2,13 @@
 import widgets/dialog
 import ./figures
 import ./rules/game { Attempt }
+import ./rules/goal { Rooms }
 import ./rules/hand { Tool }
 import ./rules/shift { Shift }
 import ./sandbox
 import ./shift_list { BestTime }
 import ./stray_presses
 import ./tray
-
-table briefing(job: Shift) -> Str {
-  :bubble_bath  => "Somebody has left the night running in the lobby, and somebody else has painted the windows shut. The skylights still open. Here’s soap. Froth it up and out, and get my tower spotless."
-  :last_tuesday => "The top three floors haven’t been touched since last Tuesday, and it has set. Only the skylights open. Take these lamps, burn it off before the crew come up to help, and get my tower spotless."
-  :rush_job     => "The tower is full, the owners are on their way, and the crew are all in the lobby having tea. Open the windows. You have water and the glove. I want it spotless, and I want it now."
-  :lights_out   => "Spotless, and now three tenants want to sleep. You have Night, wax and bananas. Keep the three rooms with a moon unlit, and the other 24 lit, for ten seconds running. The crew haven’t been told."
-}
 
 action clock_in() {
   skip if running
@@ -36,13 +30,13 @@ pub view StartCard() {
   <dialog.AlertDialog
     key={job}
     class="slip docket"
-    aria-label={job.title}
+    aria-label={job.terms.title}
     aria-describedby="briefing"
     on.close={clock_in()}
   >
-    <h2>{job.title}</h2>
+    <h2>{job.terms.title}</h2>
     <div id="briefing">
-      <blockquote>"“{briefing(job)}”"</blockquote>
+      <blockquote>"“{job.terms.briefing}”"</blockquote>
       <p class="signed">"— The supervisor"</p>
       <p>"You have " <b>{figures.clock(job.deadline())}</b> "."</p>
     </div>
@@ -63,22 +57,23 @@ pub view StartCard() {
 }
 
 fn left_undone(attempt: Attempt) -> Text {
-  if attempt.shift != :lights_out {
-    return "{sandbox.tally.in_tower().with_noun("drop was", "drops were")} still in the tower."
+  goal = attempt.shift.terms.goal
+  match goal {
+    :spotless =>
+      "{sandbox.tally.in_tower().with_noun("drop was", "drops were")} still in the tower."
+    :marked_rooms_unlit if goal.is_met_by(sandbox.game.world.darkness) =>
+      "The rooms were right, but only for {figures.time_held(attempt.ticks_held)} of the ten."
+    :marked_rooms_unlit => {
+      Rooms { marked, marked_unlit, others, others_lit } = goal.count_rooms(sandbox.brightness)
+      "{marked_unlit} of {marked} marked rooms were unlit, and {others_lit} of {others} others lit."
+    }
   }
-
-  rooms = attempt.shift.rooms_in_order(sandbox.brightness)
-  if not attempt.shift.is_met_by(sandbox.game.world.darkness) {
-    return "{rooms.marked_unlit} of 3 marked rooms were unlit, and {rooms.others_lit} of 24 others lit."
-  }
-
-  "The rooms were right, but only for {figures.time_held(attempt.ticks_held)} of the ten."
 }
 
 fn left_over(job: Shift) -> Text {
   amounts = Tool.all.filter_map(tool => {
     :only(left) = sandbox.cupboard.left_of(tool) else return none
-    if shift.issued(job, tool) == :only(0) { return none }
+    if job.issued(tool) == :only(0) { return none }
     "{tray.label(tool)} {figures.amount(tool, left)}"
   })
 
@@ -118,7 +113,7 @@ pub view EndCard() {
     <BestTime job={attempt.shift}/>
     <p class="details" id="details">
       if attempt.stage == :lost { {left_undone(attempt)} } else { {left_over(attempt.shift)} }
-      if sandbox.shortage is some(lack) { " " <span class="shortage">{lack.line}</span> }
+      if sandbox.shortage is some(line) { " " <span class="shortage">{line}</span> }
     </p>
     <footer>
       if attempt.stage == :lost { <button on.click={work_overtime()}>"Overtime"</button> }

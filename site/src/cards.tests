@@ -10,10 +10,10 @@ test "opening every window and waiting loses a shift, and the card says what was
   set_time_limit(15m)
   job = each(Shift.all)
   tab = open_tower()
-  start_shift(tab, job.title)
+  start_shift(tab, job.terms.title)
   tab.press("w")
   tab.resize(320, 180)
-  for _ in 0..job.seconds / 5 {
+  for _ in 0..job.terms.seconds / 5 {
     expect not has_last_card(tab)
     figures = tab.texts(css(".totals b")).map(text => text.replace(",", "").to_int() else 0)
     expect figures.sum() == 4663

@@ -25,7 +25,7 @@ test "on a phone nothing is cut off, and the picture stays put from card to card
   for job in Shift.all {
     tab.click(if job == :bubble_bath { "Shifts" } else { "Other shifts" })
     expect_readable(tab, `dialog[aria-label="Shifts"], .shifts li`, width, height)
-    tab.click(css(".shifts button", text: job.title))
+    tab.click(css(".shifts button", text: job.terms.title))
     expect_readable(tab, "dialog, dialog footer, .report, .job, .tools button", width, height)
   }
 
@@ -100,7 +100,7 @@ test "on a phone the picture stays put as overtime ends" {
 // A touch screen has taller buttons, which leave a card the least room.
 fn lose_with_nothing_left(job: Shift, line: Text?) {
   tab = open_tower(has_touch_screen: true)
-  start_shift(tab, job.title)
+  start_shift(tab, job.terms.title)
   tab.press("w")
   usual_goal = goal(tab)
   places = places_on_phones(tab, ".job, .news", "in-hand-{job.name}")
@@ -109,11 +109,11 @@ fn lose_with_nothing_left(job: Shift, line: Text?) {
   tab.point_at(css("canvas"), 2.0, 2.0)
   for _ in 0..30 {
     tab.pointer_down()
-    wait(if job == :last_tuesday { 0s } else { Duration.from_ms(job.seconds * 20) })
+    wait(if job == :last_tuesday { 0s } else { Duration.from_ms(job.terms.seconds * 20) })
     tab.pointer_up()
   }
 
-  expect left_of(tab, shift.first_tool(job).name) == "None left" and goal(tab) == usual_goal
+  expect left_of(tab, job.first_tool().name) == "None left" and goal(tab) == usual_goal
   while not has_last_card(tab) { wait(1s) }
   wait(1s)
   expect last_card(tab).shortage == line and goal(tab) == usual_goal

@@ -2,8 +2,8 @@
 import ./figures
 import ./rules/drop { ticks_per_second }
 import ./rules/game { Attempt }
+import ./rules/goal { Rooms }
 import ./rules/news { News }
-import ./rules/shift { Shift }
 import ./rules/tower { room_count }
 import ./sandbox
 
@@ -15,7 +15,7 @@ live latest = news.latest(sandbox.game.world.darkness, sandbox.game.world.window
 pub view Report() {
   <header class="slip report" class.on-shift={sandbox.shift is not none}>
     if sandbox.attempt is some(attempt) {
-      <h1><em>{attempt.shift.title}</em></h1>
+      <h1><em>{attempt.shift.terms.title}</em></h1>
       <p class="clock" class.nearly-up={attempt.ticks_left() <= last_ticks} role="timer">
         if attempt.ticks_of_overtime() is some(ticks) {
           {figures.overtime(ticks)}
@@ -42,31 +42,31 @@ pub view Report() {
   </header>
 }
 
-table goal(job: Shift) -> Str {
-  :lights_out => "Keep just the three marked rooms unlit for ten seconds running."
-  _           => "Get the tower spotless."
-}
-
 // A shift gets none of the news, whose advice may be to use what the shift doesn't allow.
 view Job(attempt: Attempt) {
+  goal = attempt.shift.terms.goal
+
   <div class="job">
     <p class="news">
-      if attempt.stage == :in_overtime and sandbox.shortage is some(lack) {
-        {lack.line}
+      if attempt.stage == :in_overtime and sandbox.shortage is some(line) {
+        {line}
       } else {
-        {goal(attempt.shift)}
+        {goal.line}
       }
     </p>
-    <p class="room-for-news" data-line={goal(attempt.shift)}></p>
-    if shift.possible_shortage(attempt.shift) is some(lack) {
-      <p class="room-for-news" data-line={lack.line}></p>
+    <p class="room-for-news" data-line={goal.line}></p>
+    if attempt.shift.terms.shortage is some(line) {
+      <p class="room-for-news" data-line={line}></p>
     }
-    if attempt.shift == :lights_out {
-      rooms = attempt.shift.rooms_in_order(sandbox.brightness)
-      <p class="progress">"{rooms.marked_unlit} of 3 unlit, {rooms.others_lit} of 24 lit"</p>
-      <p class="progress">"Held for {figures.time_held(attempt.ticks_held)}"</p>
-    } else {
-      <p class="progress">"{sandbox.tally.in_tower().with_noun("drop", "drops")} to go"</p>
+    match goal {
+      :spotless => <p class="progress">
+        "{sandbox.tally.in_tower().with_noun("drop", "drops")} to go"
+      </p>
+      :marked_rooms_unlit => {
+        Rooms { marked, marked_unlit, others, others_lit } = goal.count_rooms(sandbox.brightness)
+        <p class="progress">"{marked_unlit} of {marked} unlit, {others_lit} of {others} lit"</p>
+        <p class="progress">"Held for {figures.time_held(attempt.ticks_held)}"</p>
+      }
     }
   </div>
 }

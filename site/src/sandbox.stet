@@ -3,7 +3,7 @@ import ./records
 import ./rules/game { Game }
 import ./rules/hand { Tool }
 import ./rules/light
-import ./rules/shift { Shift, first_tool }
+import ./rules/shift { Shift }
 import ./rules/tally { Tally }
 
 pub var game = new_game(none)
@@ -30,7 +30,7 @@ fn new_game(job: Shift?) -> Game {
 
 pub fn switch_to(job: Shift?) {
   @game = new_game(job)
-  if job is some(chosen) { @tool = first_tool(chosen) }
+  if job is some(chosen) { @tool = chosen.first_tool() }
 }
 
 pub fn tick() {

@@ -27,7 +27,7 @@ fn win_and_try_again(job: Shift) {
   rehearsal = player.play(job, 1)
   tab = open_tower()
   tab.resize(844, 446)
-  open_card(tab, job.title)
+  open_card(tab, job.terms.title)
   wait(3s)
   slips = ".report, .tray, .controls"
   first = appearance(tab, slips, half_size)

@@ -24,7 +24,7 @@ pub action go_to(job: Shift?) {
   if job is none and sandbox.shift is none { return close() }
   if sandbox.game.is_under_way() {
     is_sure = await dialog.confirm(
-      "Leave {sandbox.shift?.title else "free play"}?",
+      "Leave {sandbox.shift?.terms.title else "free play"}?",
       detail: "The work that’s been done on it will be lost.",
       accept: "Leave",
     )
@@ -33,13 +33,6 @@ pub action go_to(job: Shift?) {
 
   sandbox.switch_to(job)
   close()
-}
-
-table summary(job: Shift) -> Str {
-  :bubble_bath  => "Soap a flood up to the skylights"
-  :last_tuesday => "Burn off three floors of stains"
-  :rush_job     => "Empty a full tower"
-  :lights_out   => "Keep three rooms dark"
 }
 
 pub view ShiftList() {
@@ -54,8 +47,8 @@ pub view ShiftList() {
         for job in Shift.all {
           <Choice
             job={job}
-            title={job.title}
-            about="{summary(job)} in {figures.clock(job.deadline())}"
+            title={job.terms.title}
+            about="{job.terms.summary} in {figures.clock(job.deadline())}"
           />
         }
       </ul>

@@ -32,7 +32,7 @@ table advice(tool: Tool) -> Str {
 fn what_is_left(job: Shift, tool: Tool, cupboard: Cupboard) -> Text {
   match cupboard.left_of(tool) {
     :unlimited => "No limit"
-    :only(0) => if shift.issued(job, tool) == :only(0) { "None" } else { "None left" }
+    :only(0) => if job.issued(tool) == :only(0) { "None" } else { "None left" }
     :only(left) => figures.amount(tool, left)
   }
 }

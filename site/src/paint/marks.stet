@@ -1,7 +1,7 @@
 // What's drawn over the picture to show the player where to look.
 import browser
 import ../rules/drop { Drop }
-import ../rules/shift { Shift }
+import ../rules/goal { Goal }
 import ../rules/tower
 import ./brush { Pen, at }
 
@@ -19,9 +19,9 @@ pub fn paint_rings(pen: Pen, specks: [Drop]) {
 const midnight = "#3346c4"
 
 // A room that's to be kept unlit has a blue frame, and a moon in its corner.
-pub fn paint_marked_rooms(pen: Pen, job: Shift) {
+pub fn paint_marked_rooms(pen: Pen, goal: Goal) {
   for number, room in tower.rooms {
-    if not job.is_marked(number) { continue }
+    if not goal.marks(number) { continue }
     badge = at(room.area.left + 19.0, room.area.top + 19.0)
     pen.fill_style = midnight
     brush.outline(pen, room.area.grown(-2.0), 4.0)

@@ -75,7 +75,7 @@ pub fn Scene.paint(edit self, world: World, job: Shift?, brightness: [Int]) {
   lighting.paint_beams(@pen, brightness)
   @lay(@back)
   lighting.paint_rooms(@pen, brightness)
-  if job is some(chosen) { marks.paint_marked_rooms(@pen, chosen) }
+  if job is some(chosen) { marks.paint_marked_rooms(@pen, chosen.terms.goal) }
   ink.paint_stains(@pen, world.darkness.drops)
   ink.paint_pools(@pen, world.darkness, @view)
   fumes.paint(@pen, world.darkness.drops)

@@ -1,7 +1,7 @@
 // Free play, or one try at a shift. The page can only reach the tower through a Game, which keeps
 // the clock and gives the result.
 import ./hand { Tool }
-import ./shift { Shift, Shortage }
+import ./shift { Shift }
 import ./world { World }
 
 // A shift that's lost can go into overtime, and meeting its goal then finishes it without a win.
@@ -60,9 +60,9 @@ pub type Game {
 }
   // No window that the shift has painted shut is open, and there's never more than was issued.
   claim if @attempt is some(attempt) {
-    @world.windows.only_skylights == attempt.shift.only_skylights
+    @world.windows.only_skylights == attempt.shift.terms.only_skylights
       and (every tool: Tool {
-        @world.cupboard.left_of(tool).is_within(shift.issued(attempt.shift, tool))
+        @world.cupboard.left_of(tool).is_within(attempt.shift.issued(tool))
       })
   }
   // Nothing is held while the clock is stopped, so there's nothing to drag or let go of.
@@ -89,25 +89,26 @@ pub fn Game.is_under_way(self) -> Bool {
   if @attempt is some(attempt) { attempt.is_in_play() } else { @is_touched }
 }
 
-// Why overtime may be hopeless. It goes by the tray alone, and not by what's in the tower.
-pub fn Game.shortage(self) -> Shortage? {
+// The line that says why overtime may be hopeless. It goes by the tray alone, and not by what's in
+// the tower.
+pub fn Game.shortage(self) -> Text? {
   claim (result is not none)
     == (@attempt is some(attempt)
       and attempt.stage is :lost | :in_overtime
-      and attempt.shift != :rush_job
-      and @world.cupboard.left_of(shift.first_tool(attempt.shift)) == :only(0))
+      and attempt.shift.vital_supply() is some(tool)
+      and @world.cupboard.left_of(tool) == :only(0))
 
   // Nobody is put off while they could still win, or told that they're out of what they never had.
-  claim if result is some(lack) and @attempt is some(attempt) {
+  claim if result is not none and @attempt is some(attempt) {
     attempt.ticks_left() <= 0
-      and shift.issued(attempt.shift, lack.tool) != :only(0)
-      and not @world.cupboard.has(lack.tool)
+      and result == attempt.shift.terms.shortage
+      and attempt.shift.issued(attempt.shift.first_tool()) != :only(0)
+      and not @world.cupboard.has(attempt.shift.first_tool())
   }
 
   attempt = try @attempt
-  lack = try shift.possible_shortage(attempt.shift)
-  if attempt.stage is not :lost | :in_overtime or @world.cupboard.has(lack.tool) { return none }
-  lack
+  if attempt.stage is not :lost | :in_overtime { return none }
+  if @world.cupboard.has(attempt.shift.first_tool()) { none } else { attempt.shift.terms.shortage }
 }
 
 // Free play has no clock to be off.

@@ -134,7 +134,7 @@ test "overtime begins with the tower as the deadline left it, however long the c
   var game = started(job)
   game.attempt = Attempt { ..attempt_of(game), ticks: job.deadline() - 30 }
   game.set_all_windows(true)
-  game.press(if job == :lights_out { :wax } else { shift.first_tool(job) }, 250.0, 690.0)
+  game.press(if job == :lights_out { :wax } else { job.first_tool() }, 250.0, 690.0)
   run(edit game, 30)
   lost = copy game
   expect attempt_of(lost).stage == :lost
@@ -142,7 +142,7 @@ test "overtime begins with the tower as the deadline left it, however long the c
   // Only Lights Out can be lost in a spotless tower, where the crew don't keep still.
   run(edit game, 60 * 60)
   expect (game.world.people != lost.world.people) == (job == :lights_out)
-  game.press(shift.first_tool(job), 250.0, 690.0)
+  game.press(job.first_tool(), 250.0, 690.0)
   game.set_all_windows(false)
   game.toggle_pause()
 

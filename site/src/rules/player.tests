@@ -26,7 +26,7 @@ pub data Player {
 
 // The seed varies how soon they start, and where they look first.
 pub fn play(job: Shift, seed: Int) -> Player {
-  var player = Player { game: started(job), tool: shift.first_tool(job), dice: Dice(seed) }
+  var player = Player { game: started(job), tool: job.first_tool(), dice: Dice(seed) }
   player.wait(seed)
   if job == :lights_out { player.wax_ink_into_marked_rooms() } else { player.make(:open_windows) }
   while player.game.is_under_way() {
@@ -158,7 +158,7 @@ fn Player.clear_highest_floor(edit self) {
 fn Player.wax_ink_into_marked_rooms(edit self) {
   for (tool, beats) in [(Tool.night, 0), (Tool.wax, 3)] {
     for number, room in tower.rooms {
-      if not Shift.lights_out.is_marked(number) { continue }
+      if not Shift.lights_out.terms.goal.marks(number) { continue }
       if tool != @tool { @make(:pick(tool)) }
       @make(:press(room.area.middle_x(), room.area.middle_y() + 10.0))
       @wait(beats)
@@ -174,7 +174,7 @@ test "each shift can be won with a fifth of its time and of each allowance to sp
   attempt = game.attempt else panic("this is a shift")
   expect attempt.stage == :won and attempt.ticks_left() * 5 >= job.deadline()
   for tool in Tool.all {
-    :only(issued) = shift.issued(job, tool) else continue
+    :only(issued) = job.issued(tool) else continue
     expect game.world.cupboard.left_of(tool) is :only(left) and left * 5 >= issued
   }
 }
@@ -187,7 +187,7 @@ fn work_only_windows(job: Shift, delay: Int, restlessness: F64, edit dice: Dice)
     if tick == delay { game.set_all_windows(true) }
     if tick % 60 == 0 and dice.chance(restlessness) {
       pane = tower.openings[below(edit dice, 20)].area
-      game.press(shift.first_tool(job), pane.middle_x(), pane.middle_y())
+      game.press(job.first_tool(), pane.middle_x(), pane.middle_y())
     }
 
     game.advance()

@@ -29,7 +29,8 @@ test "each shift has just the supplies and the windows that its job names" {
   )
 
   var world = shift.first_world()
-  expect Tool.all.filter(tool => world.cupboard.has(tool)) == tools and tools.has(first_tool(shift))
+  expect Tool.all.filter(tool => world.cupboard.has(tool)) == tools
+    and tools.has(shift.first_tool())
   expect world.people.size == 10 and not world.windows.is_open.has(true)
   world.windows.set_all(true)
   expect world.windows.is_open.count(is_open => is_open) == open
