@@ -29,9 +29,9 @@ claim never uses props.add except [World.press]
 // The tower is refilled only if the player has agreed to it.
 claim before sandbox.start_over() { dialog.confirm returned true }
 
-// Nor is a game that's under way left for another.
+// Nor is a game that has work to lose left for another.
 claim before sandbox.switch_to(_) {
-  dialog.confirm returned true or Game.is_under_way returned false
+  dialog.confirm returned true or Game.has_work_to_lose returned false
 }
 
 // Nothing is saved but by way of a shift's result.

@@ -10,20 +10,24 @@ import ./shift_list { BestTime }
 import ./stray_presses
 import ./tray
 
-action clock_in() {
+// Once a card has gone, the next key is meant for the tower. This waits for it to go, since a
+// dialog hands the focus back to wherever it came from as it closes.
+action focus_tower() {
   skip if running
 
-  sandbox.dismiss_card()
-
-  // The dialog hands the focus back as it closes, and the next key is meant for the tower.
   await next_draw()
   Window.focus("stage")
+}
+
+fn clock_in() {
+  sandbox.dismiss_card()
+  focus_tower()
 }
 
 pub view StartCard() {
   attempt = sandbox.attempt else return
 
-  if attempt.stage != :at_card { return }
+  if attempt.phase != :at_card { return }
 
   job = attempt.shift
 
@@ -80,12 +84,9 @@ fn left_over(job: Shift) -> Text {
   "Left over: {amounts.join(", ")}."
 }
 
-action work_overtime() {
-  skip if running
-
+fn work_overtime() {
   sandbox.start_overtime()
-  await next_draw()
-  Window.focus("stage")
+  focus_tower()
 }
 
 // It lies over the tray and isn't a dialog, so that the tower stays in view. The focus goes to the
@@ -104,7 +105,7 @@ pub view EndCard() {
     on.mount={stray_presses.guard_last_card()}
   >
     <h2 id="verdict">
-      match attempt.stage {
+      match attempt.phase {
         :won => "Won in {figures.time_taken(attempt.ticks)}"
         :finished => "Finished in {figures.time_taken(attempt.ticks)}"
         else => "Out of time"
@@ -112,11 +113,11 @@ pub view EndCard() {
     </h2>
     <BestTime job={attempt.shift}/>
     <p class="details" id="details">
-      if attempt.stage == :lost { {left_undone(attempt)} } else { {left_over(attempt.shift)} }
+      if attempt.phase == :lost { {left_undone(attempt)} } else { {left_over(attempt.shift)} }
       if sandbox.shortage is some(line) { " " <span class="shortage">{line}</span> }
     </p>
     <footer>
-      if attempt.stage == :lost { <button on.click={work_overtime()}>"Overtime"</button> }
+      if attempt.phase == :lost { <button on.click={work_overtime()}>"Overtime"</button> }
       <button on.click={shift_list.go_to(attempt.shift)}>"Try again"</button>
       <button on.click={shift_list.go_to(attempt.shift.next())}>"Next shift"</button>
       <button on.click={shift_list.go_to(none)}>"Free play"</button>

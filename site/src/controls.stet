@@ -57,7 +57,7 @@ pub view Controls() {
   <section class="slip controls" aria-label="Controls">
     <button
       class="ghost windows"
-      disabled={sandbox.attempt is some(attempt) and attempt.is_over()}
+      disabled={sandbox.is_over}
       data-tip="Skylights too"
       data-tip-keys="W"
       on.click={carry_out(:swing_windows)}

@@ -26,10 +26,10 @@ fn with_saved(take known: BestTimes) -> BestTimes {
 pub fn add(attempt: Attempt) {
   // Only a win saves anything, and only under its own shift's key.
   claim before Storage.set(_, written, _) {
-    attempt.stage == :won and written == key(attempt.shift)
+    attempt.phase == :won and written == key(attempt.shift)
   }
 
-  if attempt.stage != :won { return }
+  if attempt.phase != :won { return }
 
   // A tab that's frozen doesn't hear of another's win, so look again before writing over it.
   @best = with_saved(@best)

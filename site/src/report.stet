@@ -48,7 +48,7 @@ view Job(attempt: Attempt) {
 
   <div class="job">
     <p class="news">
-      if attempt.stage == :in_overtime and sandbox.shortage is some(line) {
+      if attempt.phase == :in_overtime and sandbox.shortage is some(line) {
         {line}
       } else {
         {goal.line}

@@ -14,6 +14,7 @@ pub live brightness = light.by_room(@game.world.darkness)
 pub live rooms_lit = @brightness.count(level => level == light.fully_lit)
 pub live are_all_open = @game.world.windows.are_all_open()
 pub live is_paused = @game.is_paused
+pub live is_over = @game.is_over()
 pub live cupboard = @game.world.cupboard
 pub live attempt = @game.attempt
 pub live shift = @game.shift()
@@ -34,9 +35,9 @@ pub fn switch_to(job: Shift?) {
 }
 
 pub fn tick() {
-  was_under_way = @game.is_under_way()
+  was_over = @game.is_over()
   @game.advance()
-  if was_under_way and @game.attempt is some(result) and result.is_over() { records.add(result) }
+  if not was_over and @game.attempt is some(result) and result.is_over() { records.add(result) }
 }
 
 pub fn start_over() { switch_to(@shift) }

@@ -22,7 +22,7 @@ pub action go_to(job: Shift?) {
   skip if running
 
   if job is none and sandbox.shift is none { return close() }
-  if sandbox.game.is_under_way() {
+  if sandbox.game.has_work_to_lose() {
     is_sure = await dialog.confirm(
       "Leave {sandbox.shift?.terms.title else "free play"}?",
       detail: "The work that’s been done on it will be lost.",

@@ -3,7 +3,7 @@ import ./helpers {
   click_at, clock, has_last_card, last_card, left_of, open_card, open_tower, put_lights_out,
   start_shift, wait_in_small_window,
 }
-import ./rules/game { Stage }
+import ./rules/game { Phase }
 
 with test_tabs
 
@@ -59,7 +59,7 @@ test "a late click for Night leaves the last card up, and a later click or a key
 }
 
 // Plays Lights Out until a last card of this kind is half a second away.
-fn come_close_to(tab: BrowserTab, ending: Stage) {
+fn come_close_to(tab: BrowserTab, ending: Phase) {
   start_shift(tab, "Lights Out")
   if ending != :won { wait_in_small_window(tab, 59.5s) }
   if ending == :lost { return }
@@ -74,7 +74,7 @@ fn come_close_to(tab: BrowserTab, ending: Stage) {
 
 test "no press that begins before a last card is a second old does anything to its buttons" {
   set_time_limit(10m)
-  (ending, pointer) = (each(Stage.won, :lost, :finished), each(Pointer.all))
+  (ending, pointer) = (each(Phase.won, :lost, :finished), each(Pointer.all))
   tab = open_tower()
   come_close_to(tab, ending)
   pointer.go_down(tab, middle(tab.bounding_box("Night")))

@@ -26,10 +26,10 @@ spec fn BestTimes.is_no_worse_than(self, earlier: BestTimes) -> Bool {
 
 // Only game.stet can make an Attempt, so a win here is a real one.
 pub fn BestTimes.add_result(edit self, attempt: Attempt) {
-  claim @follows(old self, attempt.shift, if attempt.stage == :won { attempt.ticks } else { none })
+  claim @follows(old self, attempt.shift, if attempt.phase == :won { attempt.ticks } else { none })
   claim @is_no_worse_than(old self)
 
-  if attempt.stage == :won { @offer(attempt.shift, attempt.ticks) }
+  if attempt.phase == :won { @offer(attempt.shift, attempt.ticks) }
 }
 
 // Takes in what an earlier visit or another tab has saved.

@@ -5,46 +5,59 @@ import ./shift { Shift }
 import ./world { World }
 
 // A shift that's lost can go into overtime, and meeting its goal then finishes it without a win.
-pub type Stage = at_card | under_way | won | lost | in_overtime | finished
+pub type Phase = at_card | in_time | won | lost | in_overtime | finished
+
+// What a tick does. In free play it moves the tower, and on the clock it's counted too. Under a
+// last card it only lets the crew cheer.
+type Pace = stopped | untimed | on_the_clock | after_result
+
+// This alone decides when the tower and the clock run. Free play has no phase.
+table pace(phase: Phase?, is_paused: Bool, is_under_dialog: Bool) -> Pace {
+  _                              | true | _    => :stopped
+  none                           | _    | _    => :untimed
+  _                              | _    | true => :stopped
+  some(:at_card)                 | _    | _    => :stopped
+  some(:in_time | :in_overtime)  | _    | _    => :on_the_clock
+  some(:won | :lost | :finished) | _    | _    => :after_result
+}
 
 // `ticks` is the time that has gone, and `ticks_held` is how long the goal has been kept up.
 pub type Attempt {
   pub readonly shift: Shift,
-  pub readonly stage: Stage = :at_card,
+  pub readonly phase: Phase = :at_card,
   pub readonly ticks: Int = 0,
   pub readonly ticks_held: Int = 0,
 }
   claim 0 <= @ticks_held <= @ticks
-  claim match @stage {
+  claim match @phase {
     :at_card => @ticks == 0
-    :under_way => @ticks < @shift.deadline()
+    :in_time => @ticks < @shift.deadline()
     :won => 0 < @ticks <= @shift.deadline() and @ticks_held >= @shift.ticks_to_hold()
     :lost => @ticks == @shift.deadline()
     :in_overtime => @ticks >= @shift.deadline()
     :finished => @ticks > @shift.deadline() and @ticks_held >= @shift.ticks_to_hold()
   }
 
-fn Attempt.is_in_play(self) -> Bool { @stage is :under_way | :in_overtime }
-pub fn Attempt.is_over(self) -> Bool { @stage is :won | :lost | :finished }
+pub fn Attempt.is_over(self) -> Bool { @phase is :won | :lost | :finished }
 
 // In overtime this is zero or less.
 pub fn Attempt.ticks_left(self) -> Int { @shift.deadline() - @ticks }
 
 // It's none unless the player has asked for overtime.
 pub fn Attempt.ticks_of_overtime(self) -> Int? {
-  if @stage is :in_overtime | :finished { @ticks - @shift.deadline() } else { none }
+  if @phase is :in_overtime | :finished { @ticks - @shift.deadline() } else { none }
 }
 
 // A tick counts as held only if the goal was met at both ends of it.
 fn Attempt.count_tick(edit self, was_met: Bool, is_met: Bool) {
-  proved require @is_in_play()
+  proved require @phase is :in_time | :in_overtime
 
   @ticks += 1
   @ticks_held = if was_met and is_met { @ticks_held + 1 } else { 0 }
   if is_met and @ticks_held >= @shift.ticks_to_hold() {
-    @stage = if @stage == :in_overtime { :finished } else { :won }
+    @phase = if @phase == :in_overtime { :finished } else { :won }
   } else if @ticks == @shift.deadline() {
-    @stage = :lost
+    @phase = :lost
   }
 }
 
@@ -68,7 +81,7 @@ pub type Game {
   // Nothing is held while the clock is stopped, so there's nothing to drag or let go of.
   claim if @is_off_the_clock() { @world.hand is none }
   // Going back to the deadline can't change the ink, the windows or the supplies.
-  claim (@at_deadline is not none) == (@attempt is some(attempt) and attempt.stage == :lost)
+  claim (@at_deadline is not none) == (@attempt is some(attempt) and attempt.phase == :lost)
   claim if @at_deadline is some(kept) {
     identical(kept.darkness.drops, @world.darkness.drops)
       and identical(kept.windows, @world.windows)
@@ -84,9 +97,24 @@ pub fn Game.at_card_of(shift: Shift) -> Game {
 
 pub fn Game.shift(self) -> Shift? { @attempt?.shift }
 
-// Whether there's anything to lose by leaving.
-pub fn Game.is_under_way(self) -> Bool {
-  if @attempt is some(attempt) { attempt.is_in_play() } else { @is_touched }
+pub fn Game.is_over(self) -> Bool { @attempt is some(attempt) and attempt.is_over() }
+
+// Whether to ask before leaving.
+pub fn Game.has_work_to_lose(self) -> Bool {
+  if @attempt is some(attempt) { attempt.phase is :in_time | :in_overtime } else { @is_touched }
+}
+
+// A pause doesn't keep the player from the tower, but anything else that stops a shift's clock
+// does.
+fn Game.takes_gestures(self) -> Bool {
+  pace(@attempt?.phase, is_paused: false, @is_under_dialog) is :untimed | :on_the_clock
+}
+
+// The claims' own account of when a shift's clock is stopped, against which `pace` is checked. Free
+// play has no clock to be off.
+spec fn Game.is_off_the_clock(self) -> Bool {
+  @attempt is some(attempt)
+    and (attempt.phase is not :in_time | :in_overtime or @is_paused or @is_under_dialog)
 }
 
 // The line that says why overtime may be hopeless. It goes by the tray alone, and not by what's in
@@ -94,7 +122,7 @@ pub fn Game.is_under_way(self) -> Bool {
 pub fn Game.shortage(self) -> Text? {
   claim (result is not none)
     == (@attempt is some(attempt)
-      and attempt.stage is :lost | :in_overtime
+      and attempt.phase is :lost | :in_overtime
       and attempt.shift.vital_supply() is some(tool)
       and @world.cupboard.left_of(tool) == :only(0))
 
@@ -107,36 +135,25 @@ pub fn Game.shortage(self) -> Text? {
   }
 
   attempt = try @attempt
-  if attempt.stage is not :lost | :in_overtime { return none }
+  if attempt.phase is not :lost | :in_overtime { return none }
   if @world.cupboard.has(attempt.shift.first_tool()) { none } else { attempt.shift.terms.shortage }
-}
-
-// Free play has no clock to be off.
-spec fn Game.is_off_the_clock(self) -> Bool {
-  @attempt is some(attempt)
-    and (attempt.stage is not :under_way | :in_overtime or @is_paused or @is_under_dialog)
-}
-
-// A gesture would end a pause, but nothing else that stops the clock.
-fn Game.is_out_of_reach(self) -> Bool {
-  @attempt is some(attempt) and (not attempt.is_in_play() or @is_under_dialog)
 }
 
 pub fn Game.dismiss_card(edit self) {
   claim identical(@world, old @world)
   claim identical(self, old self)
     or (old @attempt is some(was)
-      and was.stage == :at_card
-      and @attempt == some(Attempt { shift: was.shift, stage: :under_way }))
+      and was.phase == :at_card
+      and @attempt == some(Attempt { shift: was.shift, phase: :in_time }))
 
-  if edit @attempt is some(attempt) and attempt.stage == :at_card { attempt.stage = :under_way }
+  if edit @attempt is some(attempt) and attempt.phase == :at_card { attempt.phase = :in_time }
 }
 
 pub fn Game.start_overtime(edit self) {
   // Only a lost shift has overtime. It starts from the deadline's tower, clock and seconds held.
-  claim if old @attempt is some(was) and was.stage == :lost {
+  claim if old @attempt is some(was) and was.phase == :lost {
     identical(some(@world), old @at_deadline)
-      and @attempt == some(Attempt { ..was, stage: :in_overtime })
+      and @attempt == some(Attempt { ..was, phase: :in_overtime })
       and not @is_paused
   } else {
     identical(self, old self)
@@ -144,15 +161,21 @@ pub fn Game.start_overtime(edit self) {
 
   edit attempt = @attempt else return
   @world = @at_deadline.take() else return
-  attempt.stage = :in_overtime
+  attempt.phase = :in_overtime
   @is_paused = false
+}
+
+// A hand that held on while a shift's clock was stopped could carry someone in no time at all. Free
+// play has no clock to cheat, so its hand keeps hold.
+fn Game.let_go_in_a_shift(edit self) {
+  if @attempt is not none { @release() }
 }
 
 pub fn Game.toggle_pause(edit self) {
   claim identical(@attempt, old @attempt) and identical(@at_deadline, old @at_deadline)
   claim if old @is_off_the_clock() { identical(@world, old @world) }
 
-  if @attempt is not none { @release() }
+  @let_go_in_a_shift()
   @is_paused = not @is_paused
 }
 
@@ -160,7 +183,7 @@ pub fn Game.set_under_dialog(edit self, is_under_dialog: Bool) {
   claim identical(@attempt, old @attempt) and identical(@at_deadline, old @at_deadline)
   claim if old @is_off_the_clock() { identical(@world, old @world) }
 
-  if @attempt is not none { @release() }
+  @let_go_in_a_shift()
   @is_under_dialog = is_under_dialog
 }
 
@@ -172,7 +195,7 @@ pub fn Game.press(edit self, tool: Tool, x: F64, y: F64) {
   claim identical(@attempt, old @attempt)
     or (old @attempt is some(was) and @attempt == some(Attempt { ..was, ticks_held: 0 }))
 
-  if @is_out_of_reach() { return }
+  if not @takes_gestures() { return }
   @is_paused = false
   @is_touched = true
   @world.press(tool, x, y)
@@ -185,7 +208,10 @@ pub fn Game.set_all_windows(edit self, is_open: Bool) {
   claim if @is_off_the_clock() { identical(self, old self) }
   claim identical(@attempt, old @attempt)
 
-  if @is_out_of_reach() { return }
+  if not @takes_gestures() { return }
+
+  // Nothing is done off a shift's clock, so this starts it again. Free play has no clock to cheat,
+  // so it stays paused.
   if @attempt is not none { @is_paused = false }
   @is_touched = true
   @world.windows.set_all(is_open)
@@ -221,12 +247,12 @@ pub fn Game.advance(edit self) {
     is_met = now.shift.is_met_by(@world.darkness)
     is_kept_up = is_met and was.shift.is_met_by(old @world.darkness)
     is_done = is_met and now.ticks_held >= now.shift.ticks_to_hold()
-    is_late = was.stage == :in_overtime
+    is_late = was.phase == :in_overtime
     now.ticks_held == (if is_kept_up { was.ticks_held + 1 } else { 0 })
-      and (now.stage == :won) == (is_done and not is_late)
-      and (now.stage == :lost) == (now.stage != :won and now.ticks == now.shift.deadline())
-      and (now.stage == :finished) == (is_done and is_late)
-      and (now.stage == :in_overtime) == (not is_done and is_late)
+      and (now.phase == :won) == (is_done and not is_late)
+      and (now.phase == :lost) == (now.phase != :won and now.ticks == now.shift.deadline())
+      and (now.phase == :finished) == (is_done and is_late)
+      and (now.phase == :in_overtime) == (not is_done and is_late)
   }
 
   // What's kept for overtime is the tower as the losing tick left it.
@@ -238,18 +264,23 @@ pub fn Game.advance(edit self) {
       and identical(@world.darkness.drops, old @world.darkness.drops)
   }
 
-  if @is_paused { return }
-  edit attempt = @attempt else return @world.advance()
-  if @is_under_dialog or attempt.stage == :at_card { return }
-  if attempt.is_over() {
-    // With no ink to spoil the picture, the crew can cheer.
-    if @world.darkness.drops.is_empty() { @world.advance() }
-    return
-  }
+  match pace(@attempt?.phase, @is_paused, @is_under_dialog) {
+    :stopped => {}
+    :untimed => @world.advance()
+    :on_the_clock => @advance_on_the_clock()
 
+    // With no ink to spoil the picture, the crew can cheer.
+    :after_result => if @world.darkness.drops.is_empty() { @world.advance() }
+  }
+}
+
+fn Game.advance_on_the_clock(edit self) {
+  proved require @attempt is not none and not @is_off_the_clock()
+
+  edit attempt = @attempt else panic("only a shift has a clock")
   was_met = attempt.shift.is_met_by(@world.darkness)
   @world.advance()
   attempt.count_tick(was_met, attempt.shift.is_met_by(@world.darkness))
   if attempt.is_over() { @world.release() }
-  if attempt.stage == :lost { @at_deadline = @world }
+  if attempt.phase == :lost { @at_deadline = @world }
 }

@@ -69,22 +69,22 @@ test "one drop in an unmarked room sends nine seconds back to zero" {
   darken(edit game, 0)
   expect attempt_of(game).ticks_held == 0
   run(edit game, 2 * 60)
-  expect attempt_of(game).ticks_held == 0 and attempt_of(game).stage == :under_way
+  expect attempt_of(game).ticks_held == 0 and attempt_of(game).phase == :in_time
 }
 
 test "ten seconds that end exactly at the deadline win, and any later ten lose" {
-  (first_tick, stage) = each((50 * 60, Stage.won), (50 * 60 + 1, Stage.lost))
+  (first_tick, phase) = each((50 * 60, Phase.won), (50 * 60 + 1, Phase.lost))
   var game = unstaffed()
   run(edit game, first_tick)
   darken_marked_rooms(edit game)
   run(edit game, 60 * 60 - first_tick - 1)
-  expect attempt_of(game).stage == :under_way
+  expect attempt_of(game).phase == :in_time
   run(edit game, 1)
-  expect attempt_of(game).stage == stage and attempt_of(game).ticks_left() == 0
+  expect attempt_of(game).phase == phase and attempt_of(game).ticks_left() == 0
 }
 
 test "a last drop that leaves on the last tick wins, and one that's a tick later loses" {
-  (ticks_left, stage) = each((1, Stage.won), (0, Stage.lost))
+  (ticks_left, phase) = each((1, Phase.won), (0, Phase.lost))
   var game = started(:rush_job)
   game.world.people.clear()
   game.world.darkness = Darkness([placed(:wet, 12.0, 688.0)])
@@ -92,7 +92,7 @@ test "a last drop that leaves on the last tick wins, and one that's a tick later
   run(edit game, 1 - ticks_left)
   game.set_all_windows(true)
   run(edit game, 60)
-  expect attempt_of(game).stage == stage and attempt_of(game).ticks == 150 * 60
+  expect attempt_of(game).phase == phase and attempt_of(game).ticks == 150 * 60
 }
 
 test "a result is final, and the ink stays as it was" {
@@ -101,7 +101,7 @@ test "a result is final, and the ink stays as it was" {
   game.press(:wax, -100.0, 0.0)
   run(edit game, 10 * 60)
   finished = copy game
-  expect attempt_of(game).stage == :won and not game.is_under_way()
+  expect attempt_of(game).phase == :won and not game.has_work_to_lose()
 
   darken(edit game, 0)
   game.set_all_windows(true)
@@ -110,12 +110,12 @@ test "a result is final, and the ink stays as it was" {
   expect game == finished
 }
 
-test "free play is under way once it's touched, and a shift once its card is dismissed" {
+test "free play has work to lose once it's touched, and a shift once its card is dismissed" {
   var free = Game.free_play(1)
   run(edit free, 1)
-  expect not free.is_under_way() and not Game.at_card_of(:rush_job).is_under_way()
+  expect not free.has_work_to_lose() and not Game.at_card_of(:rush_job).has_work_to_lose()
   if each(true, false) { free.press(:water, 250.0, 690.0) } else { free.set_all_windows(true) }
-  expect free.is_under_way() and started(:rush_job).is_under_way()
+  expect free.has_work_to_lose() and started(:rush_job).has_work_to_lose()
 }
 
 // Lights Out, lost with its goal kept up for this long.
@@ -124,7 +124,7 @@ fn lost_after_holding(ticks: Int) -> Game {
   run(edit game, 60 * 60 - ticks)
   darken_marked_rooms(edit game)
   run(edit game, ticks)
-  expect attempt_of(game).stage == :lost
+  expect attempt_of(game).phase == :lost
   game
 }
 
@@ -137,7 +137,7 @@ test "overtime begins with the tower as the deadline left it, however long the c
   game.press(if job == :lights_out { :wax } else { job.first_tool() }, 250.0, 690.0)
   run(edit game, 30)
   lost = copy game
-  expect attempt_of(lost).stage == :lost
+  expect attempt_of(lost).phase == :lost
 
   // Only Lights Out can be lost in a spotless tower, where the crew don't keep still.
   run(edit game, 60 * 60)
@@ -147,7 +147,7 @@ test "overtime begins with the tower as the deadline left it, however long the c
   game.toggle_pause()
 
   game.start_overtime()
-  expect game.world == lost.world and game.is_under_way()
+  expect game.world == lost.world and game.has_work_to_lose()
   expect attempt_of(game).ticks_of_overtime() == 0
   run(edit game, 10)
   expect game.world != lost.world and attempt_of(game).ticks_of_overtime() == 10
@@ -158,10 +158,10 @@ test "overtime carries on the seconds held, and finishes the shift without winni
   var game = lost_after_holding(held)
   game.start_overtime()
   run(edit game, 10 * 60 - held - 1)
-  expect attempt_of(game).stage == :in_overtime
+  expect attempt_of(game).phase == :in_overtime
   run(edit game, 1)
-  expect attempt_of(game).stage == :finished and attempt_of(game).ticks == 70 * 60 - held
-  expect not game.is_under_way()
+  expect attempt_of(game).phase == :finished and attempt_of(game).ticks == 70 * 60 - held
+  expect not game.has_work_to_lose()
 
   var best = BestTimes()
   best.add_result(attempt_of(game))
@@ -181,7 +181,7 @@ test "overtime has no limit, and a stray drop still sends the seconds held back 
   darken(edit game, 0)
   expect attempt_of(game).ticks_held == 0
   run(edit game, 61 * 60 * 60)
-  expect attempt_of(game).stage == :in_overtime
+  expect attempt_of(game).phase == :in_overtime
   expect attempt_of(game).ticks_of_overtime() == 61 * 60 * 60
 }
 
@@ -194,7 +194,7 @@ test "a last drop that leaves a tick too late finishes the shift in overtime" {
   game.start_overtime()
   game.set_all_windows(true)
   run(edit game, 60)
-  expect attempt_of(game).stage == :finished and attempt_of(game).ticks == 150 * 60 + 1
+  expect attempt_of(game).phase == :finished and attempt_of(game).ticks == 150 * 60 + 1
 }
 
 test "in overtime a tap costs the same, and a pause or a dialog stops the clock and the pour" {
@@ -212,10 +212,21 @@ test "only a lost shift has overtime" {
   var won = unstaffed()
   darken_marked_rooms(edit won)
   run(edit won, 10 * 60)
-  expect attempt_of(won).stage == :won
+  expect attempt_of(won).phase == :won
   for before in [won, Game.free_play(1), Game.at_card_of(:lights_out), started(:lights_out)] {
     var game = copy before
     game.start_overtime()
     expect game == before
   }
+}
+
+test "in free play a pause or a dialog keeps hold of someone, and the windows don't end a pause" {
+  var game = Game.free_play(1)
+  game.press(:glove, game.world.people[0].x, 700.0)
+  game.set_under_dialog(true)
+  game.set_under_dialog(false)
+  game.toggle_pause()
+  game.set_all_windows(true)
+  expect game.world.people[0].activity == :dangling
+  expect game.is_paused and game.world.windows.are_all_open()
 }

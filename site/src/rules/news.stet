@@ -12,7 +12,7 @@ pub table News  | line: Str {
   too_low       | "Some of the dark is below every open window. Open a lower one, or raise it with soap."
   between_rooms | "Every room is lit, but there’s still dark on the stairs or in the lift shaft."
   drying        | "It’s drying on. Water lifts a stain, and a desk lamp burns one."
-  under_way     | "A room lights up when its last drop is gone. Pour in some help."
+  mopping       | "A room lights up when its last drop is gone. Pour in some help."
 }
 
 spec fn is_below(drop: Drop, opening: tower.Opening) -> Bool {
@@ -46,5 +46,5 @@ pub fn latest(dark: Darkness, windows: Windows) -> News {
   }
 
   if dark.drops.all(drop => tower.room_at(drop.x, drop.y) is none) { return :between_rooms }
-  if tally.dried > tally.wet { :drying } else { :under_way }
+  if tally.dried > tally.wet { :drying } else { :mopping }
 }

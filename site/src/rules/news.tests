@@ -10,13 +10,13 @@ fn news_for(drops: [Drop], open: [Int]) -> News {
 test "ink is too low only if it's on a lower floor than every open window" {
   ink = puddle(3, 240.0, 1, 1) + puddle(8, 240.0, 1, 1)
   expect news_for(ink, [each(8, 9, 17, 19)]) == :too_low
-  expect news_for(ink, [each(0, 6, 7), 8]) == :under_way
+  expect news_for(ink, [each(0, 6, 7), 8]) == :mopping
 }
 
 test "a skylight is above all of the top floor's ink but foam and soot" {
   form = each(Form.all)
   news = news_for(puddle(8, 240.0, 1, 1, form: form), [each(18, 19)])
-  expect news == (if form is :foam | :soot { News.under_way } else { News.too_low })
+  expect news == (if form is :foam | :soot { News.mopping } else { News.too_low })
 }
 
 test "the most pressing line comes first" {

@@ -2,7 +2,7 @@
 // as a person would, and act at most once a beat.
 import ./dice { Dice }
 import ./drop { Drop }
-import ./game { Game, Stage }
+import ./game { Game, Phase }
 import ./hand { Tool }
 import ./shift { Shift }
 import ./staging { below, started }
@@ -29,7 +29,7 @@ pub fn play(job: Shift, seed: Int) -> Player {
   var player = Player { game: started(job), tool: job.first_tool(), dice: Dice(seed) }
   player.wait(seed)
   if job == :lights_out { player.wax_ink_into_marked_rooms() } else { player.make(:open_windows) }
-  while player.game.is_under_way() {
+  while not player.game.is_over() {
     match job {
       :bubble_bath => player.soap_a_puddle()
       :last_tuesday => player.light_a_stain()
@@ -47,7 +47,7 @@ fn Player.make(edit self, gesture: Gesture) {
     @beats_since_press = 0
   }
 
-  if not @game.is_under_way() { return }
+  if @game.is_over() { return }
   @gestures.push(gesture)
   match gesture {
     :pick(tool) => @tool = tool
@@ -172,7 +172,7 @@ test "each shift can be won with a fifth of its time and of each allowance to sp
   job = each(Shift.all)
   game = play(job, each(0, 1, 2)).game
   attempt = game.attempt else panic("this is a shift")
-  expect attempt.stage == :won and attempt.ticks_left() * 5 >= job.deadline()
+  expect attempt.phase == :won and attempt.ticks_left() * 5 >= job.deadline()
   for tool in Tool.all {
     :only(issued) = job.issued(tool) else continue
     expect game.world.cupboard.left_of(tool) is :only(left) and left * 5 >= issued
@@ -183,7 +183,7 @@ test "each shift can be won with a fifth of its time and of each allowance to sp
 fn work_only_windows(job: Shift, delay: Int, restlessness: F64, edit dice: Dice) {
   var game = started(job)
   for tick in 0..job.deadline() {
-    expect game.is_under_way()
+    expect game.attempt?.phase == some(Phase.in_time)
     if tick == delay { game.set_all_windows(true) }
     if tick % 60 == 0 and dice.chance(restlessness) {
       pane = tower.openings[below(edit dice, 20)].area
@@ -194,7 +194,7 @@ fn work_only_windows(job: Shift, delay: Int, restlessness: F64, edit dice: Dice)
     expect game.world.darkness.drops.size + game.world.darkness.sky.darkness() == 4663
   }
 
-  expect game.attempt?.stage == some(Stage.lost)
+  expect game.attempt?.phase == some(Phase.lost)
   expect game.world.cupboard == job.first_world().cupboard
 }
 
@@ -221,10 +221,10 @@ test "the crew finish Rush Job in overtime just as they would have with no deadl
 
   var game = started(:rush_job)
   game.set_all_windows(true)
-  while game.is_under_way() { game.advance() }
+  while not game.is_over() { game.advance() }
   for _ in 0..600 { game.advance() }
   game.start_overtime()
-  while game.is_under_way() { game.advance() }
-  expect game.attempt is some(attempt) and attempt.stage == :finished and attempt.ticks == ticks
+  while not game.is_over() { game.advance() }
+  expect game.attempt is some(attempt) and attempt.phase == :finished and attempt.ticks == ticks
   expect game.world == world
 }
