@@ -1,6 +1,6 @@
 // The unit of darkness. A drop changes its form and its place, but it's never split, merged or
 // used up, so the amount of darkness anywhere is just the number of drops there.
-import ./tower
+import ./tower { Floor }
 
 // Tacky ink has wax in it, and is about to be glued down. Ink that's on shoes or on clothes goes
 // wherever its wearer does.
@@ -85,6 +85,13 @@ pub fn Drop.push(edit self, x: F64, y: F64) {
 
 pub fn Drop.is_within(self, reach: F64, x: F64, y: F64) -> Bool {
   (@x - x) * (@x - x) + (@y - y) * (@y - y) < reach * reach
+}
+
+pub fn Drop.is_on(self, floor: Floor) -> Bool { tower.floor_at(@y) == floor }
+
+// For what doesn't act through a slab, however near the drop is.
+pub fn Drop.is_near_on(self, floor: Floor, reach: F64, x: F64, y: F64) -> Bool {
+  @is_within(reach, x, y) and @is_on(floor)
 }
 
 pub spec fn Drop.is_where(self, other: Drop) -> Bool {

@@ -12,7 +12,7 @@ pub const ticks_to_burn = 130
 // its floor's stains, so that even a crust of old soot burns from end to end.
 pub fn heat(edit drops: [Drop], floor: Floor, x: F64, y: F64, edit dice: Dice) {
   for index in 0..drops.size {
-    if tower.floor_at(drops[index].y) != floor { continue }
+    if not drops[index].is_on(floor) { continue }
     edit drop = drops[index]
     if can_burn(drop) { drop.warm() }
     if not is_heated(drop, x, y) or not dice.chance(0.03) { continue }
@@ -46,16 +46,12 @@ pub fn smolder(edit drops: [Drop]) {
 }
 
 fn throw_sparks(edit drops: [Drop], x: F64, y: F64) {
+  floor = tower.floor_at(y)
   for edit drop in drops {
-    if can_burn(drop) and drop.burn != :spent and is_exposed(drop, spark_reach, x, y) {
+    if can_burn(drop) and drop.burn != :spent and drop.is_near_on(floor, spark_reach, x, y) {
       drop.become(:smoldering)
     }
   }
 }
 
 fn can_burn(drop: Drop) -> Bool { drop.form is :dried | :glued }
-
-// Heat doesn't pass from one floor to another.
-fn is_exposed(drop: Drop, reach: F64, x: F64, y: F64) -> Bool {
-  drop.is_within(reach, x, y) and tower.floor_at(drop.y) == tower.floor_at(y)
-}

@@ -6,7 +6,7 @@ import ./game { Game, Phase }
 import ./hand { Tool }
 import ./shift { Shift }
 import ./staging { below, started }
-import ./tower { Floor }
+import ./tower
 
 pub const ticks_in_a_beat = 12
 
@@ -90,8 +90,6 @@ fn Player.settled_ink(self) -> List<Drop> {
 
 fn Player.one_of(edit self, drops: [Drop]) -> Drop? { drops.get(below(edit @dice, drops.size)) }
 
-fn is_on(drop: Drop, floor: Floor) -> Bool { tower.floor_at(drop.y) == floor }
-
 // Pours from one end of these drops to the other.
 fn Player.pour_along(edit self, tool: Tool, drops: [Drop], y: F64) {
   places = drops.map(drop => drop.x)
@@ -104,14 +102,14 @@ fn Player.soap_a_puddle(edit self) {
   ink = @settled_ink()
   target = @one_of(ink) else return @wait(1)
   floor = tower.floor_at(target.y)
-  puddle = ink.filter(drop => is_on(drop, floor) and (drop.x - target.x).abs() < 90.0)
+  puddle = ink.filter(drop => drop.is_on(floor) and (drop.x - target.x).abs() < 90.0)
   @pour_along(:soap, puddle, target.y - 8.0)
 }
 
 fn Player.light_a_stain(edit self) {
   lamps = @game.world.props.filter(lamp => lamp.ticks_left > 200)
   unheated = @settled_ink().filter(drop => {
-    not lamps.any(lamp => is_on(drop, tower.floor_at(lamp.y)) and (lamp.x - drop.x).abs() < 50.0)
+    not lamps.any(lamp => drop.is_on(tower.floor_at(lamp.y)) and (lamp.x - drop.x).abs() < 50.0)
   })
 
   target = @one_of(unheated) else return @wait(1)
@@ -131,11 +129,11 @@ fn Player.clear_highest_floor(edit self) {
   inside = tower.interior(floor)
   @pour_along(
     :water,
-    ink.filter(drop => is_on(drop, floor) and drop.form == :dried),
+    ink.filter(drop => drop.is_on(floor) and drop.form == :dried),
     inside.top + 8.0,
   )
 
-  left = @settled_ink().filter(drop => is_on(drop, floor))
+  left = @settled_ink().filter(drop => drop.is_on(floor))
   target = @one_of(left) else return
   is_west = target.x < 290.0
   side = left.filter(drop => (drop.x < 290.0) == is_west).map(drop => drop.x)

@@ -61,10 +61,7 @@ fn Prop.shine(edit self, edit drops: [Drop], edit dice: Dice) {
   // Its floor is that of its base, since the bulb can start out above the ceiling.
   (floor, bulb_y) = (tower.floor_at(@y), @y - 16.0)
   is_drowned = drops.any(drop => {
-    drop.form == :wet
-      and drop.is_buried
-      and drop.is_within(7.0, @x, bulb_y)
-      and tower.floor_at(drop.y) == floor
+    drop.form == :wet and drop.is_buried and drop.is_near_on(floor, 7.0, @x, bulb_y)
   })
 
   if is_drowned {

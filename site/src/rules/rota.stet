@@ -7,9 +7,9 @@ import ./tower { Floor }
 // A cleaner will climb this many extra floors to have one to themselves.
 const cost_of_company = 4
 
-// And this many to get above the soot. A fire carries most of the ink upstairs, and if the crew
-// came to that last, they'd have every floor below it to do again.
-const pull_of_soot = tower.floor_count
+// And this many to get to the highest ink that has burned. A fire carries most of the ink upstairs,
+// and if the crew came to that last, they'd have every floor below it to do again.
+const pull_of_burnt_ink = tower.floor_count
 
 // The nearest floor that needs a cleaner, or their present post if none does.
 pub fn next_post(crew: [Person], number: Int, survey: Survey, edit dice: Dice) -> Floor {
@@ -19,7 +19,7 @@ pub fn next_post(crew: [Person], number: Int, survey: Survey, edit dice: Dice) -
   best = tower.floors.filter(floor => not survey.on(floor).is_empty()).min_by(floor => {
     posted = crew.count(other => other.role == :cleaner and other.post == floor)
     company = if person.post == floor { posted - 1 } else { posted }
-    pull = if survey.top_of_soot == floor { pull_of_soot } else { 0 }
+    pull = if survey.top_of_burnt_ink == floor { pull_of_burnt_ink } else { 0 }
     (floor - person.floor()).abs() + cost_of_company * company - pull
   })
 

@@ -63,10 +63,6 @@ pub fn Splash.trip(self, edit person: Person) {
   if @supply == :wax { person.begin(:stuck) } else { person.skid(1.7) }
 }
 
-fn Splash.reaches(self, drop: Drop, reach: F64) -> Bool {
-  drop.is_within(reach, @x, @y) and tower.floor_at(drop.y) == tower.floor_at(@y)
-}
-
 fn Splash.soak_into(edit self, edit drops: [Drop]) {
   // A splash changes only its own floor's ink, and only a touch of that can set it off.
   spec own_floor = tower.floor_at(old @y)
@@ -79,11 +75,16 @@ fn Splash.soak_into(edit self, edit drops: [Drop]) {
       tower.floor_at(was.y) == own_floor and was.is_within(touching, @x, @y)
     })
 
-  if not drops.any(drop => @reaches(drop, touching) and would_change(@supply, drop)) { return }
+  floor = tower.floor_at(@y)
+  is_set_off = drops.any(drop => {
+    drop.is_near_on(floor, touching, @x, @y) and would_change(@supply, drop)
+  })
+
+  if not is_set_off { return }
 
   @age = splash_ticks
   for index in 0..drops.size {
-    if not @reaches(drops[index], spread) { continue }
+    if not drops[index].is_near_on(floor, spread, @x, @y) { continue }
     edit drop = drops[index]
     drop.become(reaction(@supply, drop.form) else continue)
     drop.thinness = if @supply == :water { 1.0 } else { 0.0 }
