@@ -71,18 +71,13 @@ fn paint_banister(pen: Pen, floor: Floor) {
     brush.line(pen, base, base + at(0.0, -16.0), 0.9)
   }
 
-  for tread in 1..=3 {
-    left = at(tower.stairs_left, foot.y) + at(tile_size, -tile_size) * F64(tread)
-    brush.line(pen, left, left + at(tile_size + 1.0, 0.0), 2.2)
+  for tread in tower.open_treads(floor) {
+    brush.line(pen, at(tread.left, tread.top), at(tread.right + 1.0, tread.top), 2.2)
   }
 }
 
 fn paint_steps(pen: Pen, floor: Floor) {
-  for step in 4..=8 {
-    offset = F64(step) * tile_size
-    block = area(tower.stairs_left + offset, tower.floor_y(floor) - offset, tile_size, tile_size)
-    brush.panel(pen, block, brush.paper, edge: 1.1)
-  }
+  for step in tower.solid_steps(floor) { brush.panel(pen, step, brush.paper, edge: 1.1) }
 }
 
 // Where the top flight meets the roof. It's padlocked and isn't red, since it never opens.
@@ -106,8 +101,8 @@ fn paint_hatch(pen: Pen) {
 
 fn paint_walls(pen: Pen, floor: Floor) {
   inside = tower.interior(floor)
-  for opening in tower.openings[floor * 2..floor * 2 + 2] {
-    pane = opening.area
+  for number in [tower.west_window(floor), tower.east_window(floor)] {
+    pane = tower.openings[number].area
     brush.panel(pen, Area { ..pane, top: inside.top, bottom: pane.top }, brush.paper, edge: 1.8)
     brush.panel(
       pen,

@@ -31,7 +31,7 @@ pub fn paint_speech(pen: Pen, speaker: Person, words: Str, view: Area) {
 
 // Points a newcomer to a window halfway up, if there's enough sky to write on.
 pub fn paint_invitation(pen: Pen, view: Area) {
-  pane = tower.openings[10].area
+  pane = tower.openings[tower.west_window(5)].area
   tip = at(pane.left - 12.0, pane.middle_y())
   if tip.x - 250.0 < view.left { return }
 

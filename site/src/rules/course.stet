@@ -7,7 +7,8 @@ import ./windows { Windows }
 // has none, the stairwell or the lift shaft.
 pub fn leads_out(person: Person, windows: Windows) -> Bool {
   (floor, faces_east) = (person.floor(), person.facing > 0.0)
-  (is_west_open, is_east_open) = (windows.is_open[floor * 2], windows.is_open[floor * 2 + 1])
+  is_west_open = windows.is_open[tower.west_window(floor)]
+  is_east_open = windows.is_open[tower.east_window(floor)]
   if is_west_open or is_east_open {
     return if faces_east { is_east_open } else { is_west_open }
   }

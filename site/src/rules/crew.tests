@@ -72,7 +72,7 @@ test "no corner or ledge of a floor keeps its ink, with one of its windows open 
   set_time_limit(300s)
   var stranded = List<(Int, Int, F64)>(), tried = 0
   for floor in [0, 1, 4, 8] {
-    for window in Set.of([0, floor * 2, floor * 2 + 1]) {
+    for window in Set.of([0, tower.west_window(floor), tower.east_window(floor)]) {
       for column in 0..tower.columns {
         for offset in [0.0, 4.0, 7.99] {
           x = F64(column) * 8.0 + offset
@@ -93,7 +93,7 @@ test "a puddle beside a floor's only open window goes out of it, and not downsta
   left = [90.0, 400.0][side]
   var world = staffed(puddle(floor, left, 3, 1), :cleaner, floor, left + each(-16.0, 32.0))
   world.people[0].facing = each(1.0, -1.0)
-  world.windows.toggle(floor * 2 + side)
+  world.windows.toggle([tower.west_window(floor), tower.east_window(floor)][side])
   expect staging.finishes_within(edit world, 60)
 }
 

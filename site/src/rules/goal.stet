@@ -1,6 +1,7 @@
 // The kinds of thing that a shift can ask for.
 import ./darkness { Darkness }
 import ./light
+import ./tower { room_number }
 
 // A goal has to be kept up for `seconds_to_hold`.
 pub table Goal       | seconds_to_hold: Int | line: Str {
@@ -9,7 +10,7 @@ pub table Goal       | seconds_to_hold: Int | line: Str {
 }
 
 // Each is along the floor from a cleaner, which leaves just time to wax its ink down.
-const marked_rooms = [3, 11, 16]
+const marked_rooms = [room_number(1, :west), room_number(3, :east), room_number(5, :middle)]
 
 pub fn Goal.marks(self, room: Int) -> Bool {
   self == :marked_rooms_unlit and marked_rooms.has(room)

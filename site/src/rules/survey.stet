@@ -5,7 +5,11 @@ import ./tower { Floor }
 
 // `top_of_burnt_ink` is the highest floor on which a mop could get at ink that has ever burned,
 // whatever form it has now. That leaves out soot, which is still in the air.
-pub type Survey { by_floor: List<List<Int>>, carried: List<Int>, pub readonly top_of_burnt_ink: Floor? }
+pub type Survey {
+  by_floor: List<List<Int>>,
+  carried: List<Int>,
+  pub readonly top_of_burnt_ink: Floor?,
+}
 
 pub fn Survey.new(drops: [Drop]) -> Survey {
   var by_floor = List.filled(tower.floor_count, List<Int>()), carried = List<Int>()

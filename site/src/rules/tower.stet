@@ -78,6 +78,8 @@ pub data Room { floor: Floor, wing: Wing, area: Area }
 // The rooms are numbered from west to east, and then upward.
 pub const rooms: List<Room> = List.filled_by(room_count, n => plan_room(n / 3, Wing.all[n % 3]))
 
+pub fn room_number(floor: Floor, wing: Wing) -> Int { floor * 3 + Int(wing) }
+
 fn plan_room(floor: Floor, wing: Wing) -> Room {
   whole = interior(floor)
   area = match wing {
@@ -94,10 +96,10 @@ fn plan_room(floor: Floor, wing: Wing) -> Room {
 pub fn room_at(x: F64, y: F64) -> Int? {
   claim if result is some(room) { 0 <= room < room_count }
 
-  first = floor_at(y) * 3
-  if x < stairs_left { return first }
-  if stairs_right <= x < shaft_left { return first + 1 }
-  if x >= shaft_right { return first + 2 }
+  floor = floor_at(y)
+  if x < stairs_left { return room_number(floor, :west) }
+  if stairs_right <= x < shaft_left { return room_number(floor, :middle) }
+  if x >= shaft_right { return room_number(floor, :east) }
   none
 }
 
@@ -112,6 +114,13 @@ pub data Opening { area: Area, facing: Facing }
 
 // The windows are numbered as the rooms are, and the skylights come last.
 pub const openings: List<Opening> = plan_openings()
+
+pub fn west_window(floor: Floor) -> Int { floor * 2 }
+pub fn east_window(floor: Floor) -> Int { floor * 2 + 1 }
+
+// The skylights count as one above the top floor. A later window is never lower than an earlier
+// one.
+pub fn floor_of_window(window: Int) -> Int { window / 2 }
 
 fn plan_openings() -> List<Opening> {
   var planned = List<Opening>()
@@ -138,6 +147,22 @@ fn plan_openings() -> List<Opening> {
   planned
 }
 
+// Each floor has a flight that climbs to the east, a tile across and a tile up at a time. It begins
+// with open treads, so that ink can be pushed along beneath it, and ink meets only the solid steps.
+const open_tread_count = 3
+const solid_step_count = 5
+
+fn flight(floor: Floor) -> List<Area> {
+  List.filled_by(open_tread_count + solid_step_count, index => {
+    offset = F64(index + 1) * tile_size
+    (left, top) = (stairs_left + offset, floor_y(floor) - offset)
+    Area { left, top, right: left + tile_size, bottom: top + tile_size }
+  })
+}
+
+pub fn open_treads(floor: Floor) -> List<Area> { flight(floor)[..open_tread_count] }
+pub fn solid_steps(floor: Floor) -> List<Area> { flight(floor)[open_tread_count..] }
+
 // A grille is where a vent passes through a floor. All that's outside the tower counts as wall.
 pub type Tile = air | wall | step | grille | pane
 
@@ -149,13 +174,11 @@ fn plan_tile(column: Int, row: Int) -> Tile {
   (x, y) = (tile_middle(column), tile_middle(row))
   if openings.any(opening => opening.area.has(x, y)) { return :pane }
 
-  depth = row % rows_per_floor
-  if interior(floor_at(y)).has(x, y) {
-    // A flight's lowest steps are open treads, so that ink can be pushed along beneath it.
-    return if 2 <= depth <= 6 and column + depth == 27 { :step } else { :air }
-  }
+  floor = floor_at(y)
+  if solid_steps(floor).any(step => step.has(x, y)) { return :step }
+  if interior(floor).has(x, y) { return :air }
 
-  if depth != 0 or row == 0 or row == rows - 1 { return :wall }
+  if row % rows_per_floor != 0 or row == 0 or row == rows - 1 { return :wall }
   if stair_hole_left <= x < stairs_right or is_in_shaft(x) { return :air }
   if Wing.all.any(wing => (wing.vent_x - x).abs() < tile_size) { :grille } else { :wall }
 }

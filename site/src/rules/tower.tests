@@ -57,3 +57,29 @@ test "the hatch over the top flight is roof, and none of the 20 windows" {
   x = each(185.0, 196.0, 207.0)
   expect tile_at(x, 4.0) == :wall and windows.pressed_at(x, 4.0) is none and openings.size == 20
 }
+
+test "a floor's rooms and windows are found by their numbers" {
+  floor = each(floors)
+  for wing in Wing.all {
+    room = rooms[room_number(floor, wing)]
+    expect room.floor == floor and room.wing == wing
+  }
+
+  for (number, facing) in [(west_window(floor), Facing.west), (east_window(floor), Facing.east)] {
+    expect openings[number].facing == facing and floor_at(openings[number].area.top) == floor
+    expect floor_of_window(number) == floor
+  }
+}
+
+test "ink meets five steps of each flight, and nothing under them" {
+  boards = floor_y(each(floors))
+  var met = List<(F64, F64)>()
+  for column in 0..columns {
+    for up in 0..rows_per_floor {
+      (x, rise) = (tile_middle(column), tile_middle(up))
+      if tile_at(x, boards - rise) == :step { met.push((x, rise)) }
+    }
+  }
+
+  expect met == [(172.0, 28.0), (180.0, 36.0), (188.0, 44.0), (196.0, 52.0), (204.0, 60.0)]
+}

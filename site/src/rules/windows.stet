@@ -42,8 +42,8 @@ pub fn Windows.are_all_open(self) -> Bool {
   opened.is_open == @is_open
 }
 
-// The windows are numbered upward in pairs, so the skylights count as one above the top floor.
-pub fn Windows.lowest_open_floor(self) -> Int? { @is_open.find(true).map(window => window / 2) }
+// The skylights count as one above the top floor.
+pub fn Windows.lowest_open_floor(self) -> Int? { @is_open.find(true).map(tower.floor_of_window) }
 
 // Whether a point is within 6 units of an open window, which is less than a tile. The figure is
 // written out so that the claims don't loosen if `exit_reach` grows.
