@@ -58,14 +58,6 @@ test "the keys do what the buttons say they do" {
   expect tab.is_visible("Shut all windows") and tab.is_visible("Resume")
 }
 
-test "holding W down leaves the windows open" {
-  tab = open_tower()
-  tab.key_down("w")
-  tab.key_repeat("w")
-  tab.key_up("w")
-  expect tab.is_visible("Shut all windows")
-}
-
 test "holding any shortcut down does no more than tapping it" {
   tab = open_tower()
   for command in commands() {

@@ -101,12 +101,7 @@ test "the glove lifts the lobby's cleaner to where the pointer is" {
   expect find_cap(tab, 215.0, 682.0) is none and find_cap(tab, 215.0, 254.0) is not none
 }
 
-test "the tower is still there when a laptop's browser is zoomed to 400%" {
-  tab = open_tower()
-  tab.resize(320, 180)
-  expect tab.bounding_box(css("canvas")).width > 0.0
-}
-
+// The smallest of these is a laptop's browser that's zoomed to 400%.
 test "a window of any shape has a picture at least 240 pixels tall, and no sideways scroll" {
   set_time_limit(120s)
   tab = open_tower()

@@ -18,6 +18,8 @@ spec fn BestTimes.follows(self, earlier: BestTimes, job: Shift, offered: Int?) -
   }
 }
 
+// The harm to rule out is that a best time is lost or gets slower. `follows` implies this, but it
+// restates the rule, so a mistake that it shared with `offer` would be caught only here.
 spec fn BestTimes.is_no_worse_than(self, earlier: BestTimes) -> Bool {
   every job: Shift {
     if earlier.of(job) is some(was) { @of(job) is some(now) and now <= was }

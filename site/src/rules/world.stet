@@ -144,13 +144,12 @@ proof fn far_drops_cannot_leave(before: [Drop], after: [Drop], windows: Windows)
 }
 
 pub fn World.advance(edit self) {
-  // Darkness gets out only by an open window, and comes back only if the player pours it.
-  claim if @darkness.drops.size < old @darkness.drops.size { old @windows.is_open.has(true) }
+  // Darkness comes back only if the player pours it.
   claim if @darkness.drops.size > old @darkness.drops.size { old @hand?.tool == some(Tool.night) }
   claim @darkness.drops.size <= old @darkness.drops.size + 1
   claim identical(@windows, old @windows)
 
-  // It loses no more drops than were a step from an open window, whichever others are open.
+  // It loses no more drops than were a step from an open window, so none if they're all shut.
   claim @darkness.drops.size
     >= (old @darkness.drops).count(drop => not is_near_a_way_out(drop, old @windows))
 
